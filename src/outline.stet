@@ -1,0 +1,61 @@
+// Reads a tree from text that has a category on each line. A line goes below the one that it's
+// indented under, and may be a path, as in "Home > Kitchen".
+import unicode
+import ./tree { Id, Tree, root }
+
+// What's wrong with a line of an input file.
+pub data Mistake { line: Size, message: Text }
+
+// A line that later ones may be indented under.
+type OpenLine { indent: Text, id: Id }
+
+// Splits a path at each ">" that stands alone. Spacing and the way that an accent is encoded can't
+// be seen, so they don't make two names differ.
+pub fn split_path(path: Str, line: Size) -> List<Text> {
+  words = unicode.words(path)
+  if words.any(word => word.char_list().any(is_unprintable)) {
+    fail Mistake { line, message: "a name has a control character" }
+  }
+
+  names = words.split_where(word => word == ">").map(name => unicode.nfc(name.join(" ")))
+  if names.any(name => name.is_empty()) {
+    fail Mistake { line, message: "a name is missing beside a \">\"" }
+  }
+
+  names
+}
+
+// An SVG file can't hold most of these, even escaped.
+fn is_unprintable(c: Char) -> Bool {
+  unicode.category(c) is :control or c is '\u{fffe}' | '\u{ffff}'
+}
+
+// Closes the lines that can't be the parent of one with this indent, and returns its parent.
+fn close_lines(edit open: List<OpenLine>, indent: Str, line: Size) -> Id {
+  last = open.last() else return root
+  if indent.size > last.indent.size and indent.starts_with(last.indent) { return last.id }
+  sibling = open.find_last_where(above => above.indent == indent)
+    else fail Mistake { line, message: "the indentation doesn't match any line above" }
+  open.truncate(sibling)
+  open.last()?.id else root
+}
+
+pub fn parse(text: Str) -> Tree {
+  var tree = Tree(), open = List<OpenLine>(), listed_on = Map<Id, Size>()
+  for index, content in text.lines() {
+    line = index + 1
+    (indent, path) = unicode.split_prefix_where(content, c => c.is_space())
+    if path.is_empty() { continue }
+
+    var id = close_lines(edit open, indent, line)
+    for name in split_path(path, line) { id = tree.find_or_add(id, name) }
+    if listed_on.put(id, line) is some(first) {
+      fail Mistake { line, message: "\"{tree.path(id)}\" is already on line {first}" }
+    }
+
+    open.push(OpenLine { indent, id })
+  }
+
+  if tree.is_leaf(root) { fail Mistake { line: 1, message: "there are no categories" } }
+  tree
+}

@@ -1,0 +1,41 @@
+fn paths(text: Str) -> List<Text> {
+  tree = parse(text)
+  List.filled_by(tree.size() - 1, at => tree.path(at + 1))
+}
+
+fn mistake(text: Str) -> Text {
+  _ = parse(text) catch e { return "{e.line}: {e.message}" }
+  "none"
+}
+
+test "a line goes below the one that it's indented under" {
+  expect paths("Home\n  Kitchen\n    Pans\n\n  Rugs\nToys\n\tKites")
+    == ["Home", "Home > Kitchen", "Home > Kitchen > Pans", "Home > Rugs", "Toys", "Toys > Kites"]
+}
+
+test "a path makes the sections that it passes through" {
+  expect paths("Home > Rugs\nToys\nHome\nHome > Kitchen\n  Pans")
+    == ["Home", "Home > Rugs", "Toys", "Home > Kitchen", "Home > Kitchen > Pans"]
+}
+
+test "what can't be seen in a file doesn't matter" {
+  expect paths("\u{feff}Cafe\u{301}  Bar \r\n\u{a0}Ages >5\r\n")
+    == ["Caf\u{e9} Bar", "Caf\u{e9} Bar > Ages >5"]
+}
+
+test "a mistake is reported with its line" {
+  expect mistake("A\n    B\n  C") == "3: the indentation doesn't match any line above"
+  expect mistake("A\n\tB\n  C") == "3: the indentation doesn't match any line above"
+  expect mistake("A\n  B\n\nA > B") == `4: "A > B" is already on line 2`
+  expect mistake("A > > B") == `1: a name is missing beside a ">"`
+  expect mistake("A >") == `1: a name is missing beside a ">"`
+  expect mistake("A\nB\u{1b}") == "2: a name has a control character"
+  expect mistake(" \n") == "1: there are no categories"
+}
+
+test "any text is refused, or gives a tree whose paths read back" (text: Text) {
+  listed = paths(text) catch _ { return }
+  expect paths("\u{feff}" + listed.join("\n")) == listed
+}
+
+test "only one byte-order mark is dropped" { expect paths("\u{feff}\u{feff}A") == ["\u{feff}A"] }

@@ -1,0 +1,54 @@
+// A tree of categories. It only grows, so a category keeps the parent that it was added under.
+
+// A category's position in its tree's lists.
+pub type Id = Size
+
+// The nameless category above the top-level ones. It's its own parent.
+pub const root: Id = 0
+
+pub type Tree {
+  pub readonly names: List<Text> = [""],
+  pub readonly parents: List<Id> = [root],
+  pub readonly children: List<List<Id>> = [[]],
+  by_name: Map<(Id, Text), Id> = Map(),
+}
+  claim @names.size == @parents.size == @children.size and @names.size > 0
+  // Each category comes after its parent, and is among the children of that parent and no other.
+  claim every id in 1..@parents.size { @parents[id] < id and @children[@parents[id]].has(id) }
+  claim every id in 0..@children.size {
+    every child in @children[id] { id < child < @parents.size and @parents[child] == id }
+  }
+
+pub fn Tree.new() -> Tree { Tree {} }
+
+pub fn Tree.size(self) -> Size { @names.size }
+
+// A leaf is one of the lowest categories, and any other is a section.
+pub fn Tree.is_leaf(self, id: Id) -> Bool { @children[id].is_empty() }
+
+pub fn Tree.child_named(self, parent: Id, name: Str) -> Id? { @by_name.get((parent, name)) }
+
+// Returns the child of `parent` that has this name, and adds it first if there's none.
+pub fn Tree.find_or_add(edit self, parent: Id, name: Str) -> Id {
+  require parent < @names.size
+
+  if @child_named(parent, name) is some(child) { return child }
+  id = @names.size
+  @names.push(name)
+  @parents.push(parent)
+  @children.push([])
+  @children[parent].push(id)
+  @by_name[(parent, name)] = id
+  id
+}
+
+// Returns a category's full name, such as "Home > Kitchen > Pans".
+pub fn Tree.path(self, id: Id) -> Text {
+  var names = List<Str>(), at = id
+  while at != root {
+    names.push(@names[at])
+    at = @parents[at]
+  }
+
+  names.reversed().join(" > ")
+}
