@@ -1,0 +1,70 @@
+// Reads the links from CSV, whose columns "old" and "new" each name a leaf.
+import csv
+import ./outline { Mistake, split_path }
+import ./plan { Link, Plan }
+import ./tree { Id, Tree, root }
+
+// Finds a tree's leaves by what a cell may call them.
+type Directory { label: Str, tree: read Tree, leaves_named: Map<Text, List<Id>> }
+
+fn Directory.new(label: Str, tree: Tree) -> Directory {
+  var leaves_named = Map<Text, List<Id>>()
+  for id, name in tree.names {
+    if tree.is_leaf(id) { leaves_named.get_or_insert(name, []).push(id) }
+  }
+
+  Directory { label, tree, leaves_named }
+}
+
+fn Directory.at_path(self, names: [Text]) -> Id? {
+  var id = root
+  for name in names { id = try @tree.child_named(id, name) }
+  id
+}
+
+// A cell holds a leaf's full path, or its name if no other leaf has that. A blank one gives none.
+fn Directory.leaf(self, cell: Str, line: Size) -> Id? {
+  if cell.char_list().all(c => c.is_space()) { return none }
+  names = split_path(cell, line)
+  found = @at_path(names)
+  if found is some(id) and @tree.is_leaf(id) { return id }
+
+  path = names.join(" > ")
+  message = match @leaves_named.get(path) else [] {
+    [id] => return id
+    [a, b, ..] => "\"{path}\" could be \"{@tree.path(a)}\" or \"{@tree.path(b)}\""
+    [] if found is none => "\"{path}\" isn't a lowest category of the {@label} tree"
+    [] => "\"{path}\" is a section of the {@label} tree, so link its lowest categories"
+  }
+
+  fail Mistake { line, message }
+}
+
+fn read_links(text: Str, old_leaves: Directory, new_leaves: Directory) -> List<Link> {
+  var rows = csv.named_reader(text, ','), links = List<Link>()
+  rows.rename_columns(name => name.trim().lower_ascii())
+  (some(old_column), some(new_column)) = (rows.names.find("old"), rows.names.find("new"))
+    else fail Mistake { line: 1, message: `the first row has to name the columns "old" and "new"` }
+
+  while rows.next() {
+    source = old_leaves.leaf(rows.row[old_column], rows.line)
+    target = new_leaves.leaf(rows.row[new_column], rows.line)
+    if source is some(from) and target is some(to) { links.push(Link { source: from, target: to }) }
+  }
+
+  links
+}
+
+pub fn parse(text: Str, take old_tree: Tree, take new_tree: Tree) -> Plan {
+  links = read_links(
+    text,
+    Directory("old", old_tree),
+    Directory("new", new_tree),
+  ) catch csv.ParseError(e) {
+    fail Mistake { line: e.line, message: "{e.kind.message()}" }
+  }
+
+  var plan = Plan(old_tree, new_tree)
+  for link in links { plan.add(link) }
+  plan
+}

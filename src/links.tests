@@ -1,0 +1,69 @@
+const old_text = """
+  Home
+    Pots, Pans
+    Rugs
+    Other
+  Toys
+    Kites
+    Other
+    Toys
+  """
+
+fn read(text: Str) -> Plan {
+  parse(text, outline.parse(old_text), outline.parse("All > Goods\nGoods\nAll > Rest"))
+}
+
+fn links(text: Str) -> List<Text> {
+  plan = read(text)
+  plan.links.map(link => "{plan.old_tree.path(link.source)} -> {plan.new_tree.path(link.target)}")
+}
+
+fn mistake(text: Str) -> Text {
+  _ = read(text) catch e { return "{e.line}: {e.message}" }
+  "none"
+}
+
+test "a cell holds a path, or a name that only one leaf has" {
+  expect links("old,new\n\"Pots, Pans\",Rest\n Toys  > Other , All > Goods\nToys,Rest") == [
+    "Home > Pots, Pans -> All > Rest",
+    "Toys > Other -> All > Goods",
+    "Toys > Toys -> All > Rest",
+  ]
+}
+
+test "a top-level leaf's name is its path" {
+  expect links("old,new\nRugs,Goods") == ["Home > Rugs -> Goods"]
+}
+
+test "a spreadsheet's export is read" {
+  expect links("\u{feff}Owner, New,Old\r\nAnn,Rest,Rugs\r\n,,\r\n") == ["Home > Rugs -> All > Rest"]
+}
+
+test "a repeated row isn't a second link" {
+  expect links("old,new\nRugs,Rest\nHome > Rugs,Rest") == ["Home > Rugs -> All > Rest"]
+}
+
+test "a row with a blank cell links nothing" {
+  plan = read("old,new\nRugs,\n ,Goods\nKites,Rest")
+  expect plan.links.size == 1
+  expect plan.old_tree.names.find("Rugs") is some(rugs) and plan.is_dropped(rugs)
+  expect plan.old_tree.names.find("Kites") is some(kites) and not plan.is_dropped(kites)
+  expect plan.new_tree.child_named(root, "Goods") is some(goods) and plan.is_added(goods)
+}
+
+test "a mistake is reported with its line" {
+  expect mistake("Rugs,Rest") == `1: the first row has to name the columns "old" and "new"`
+  expect mistake("") == `1: the first row has to name the columns "old" and "new"`
+  expect mistake("old,new\n\nRug,") == `3: "Rug" isn't a lowest category of the old tree`
+  expect mistake("old,new\nOther,Rest") == `2: "Other" could be "Home > Other" or "Toys > Other"`
+  expect mistake("old,new\nRugs,All")
+    == `2: "All" is a section of the new tree, so link its lowest categories`
+  expect mistake("old,new\nPots, Pans,Rest")
+    == "2: a row has a different number of cells than the header"
+}
+
+test "a damaged file is read or refused" (position: u8, damage: Char) {
+  text = "old,new\n\"Pots, Pans\",Rest\nToys > Other,All > Goods\n"
+  at = Int(position) % text.size
+  _ = mistake("{text[..at]}{damage}{text[at + 1..]}")
+}

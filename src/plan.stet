@@ -1,0 +1,54 @@
+// A reorganization: the two trees, and the links between their leaves.
+import ./tree { Id, Tree }
+
+// Joins a category of the old tree to one of the new tree.
+pub data Link { source: Id, target: Id }
+
+pub type Plan {
+  pub readonly old_tree: Tree,
+  pub readonly new_tree: Tree,
+  pub readonly links: List<Link>,
+  pub readonly targets: List<List<Id>>,  // for each old category
+  pub readonly sources: List<List<Id>>,  // for each new category
+}
+  claim @targets.size == @old_tree.size() and @sources.size == @new_tree.size()
+  // `targets` and `sources` say just what `links` does.
+  claim every link in @links {
+    link.source < @targets.size
+      and link.target < @sources.size
+      and @targets[link.source].has(link.target)
+      and @sources[link.target].has(link.source)
+  }
+  claim every source in 0..@targets.size {
+    every target in @targets[source] { @links.has(Link { source, target }) }
+  }
+  claim every target in 0..@sources.size {
+    every source in @sources[target] { @links.has(Link { source, target }) }
+  }
+
+pub fn Plan.new(take old_tree: Tree, take new_tree: Tree) -> Plan {
+  targets = List.filled(old_tree.size(), List<Id>())
+  sources = List.filled(new_tree.size(), List<Id>())
+  Plan { old_tree, new_tree, links: [], targets, sources }
+}
+
+// Adds a link, unless the plan has it already.
+pub fn Plan.add(edit self, link: Link) {
+  require link.source < @targets.size and link.target < @sources.size
+  require @old_tree.is_leaf(link.source) and @new_tree.is_leaf(link.target)
+
+  if @targets[link.source].has(link.target) { return }
+  @links.push(link)
+  @targets[link.source].push(link.target)
+  @sources[link.target].push(link.source)
+}
+
+// Whether this old category is a leaf with no destination.
+pub fn Plan.is_dropped(self, source: Id) -> Bool {
+  @old_tree.is_leaf(source) and @targets[source].is_empty()
+}
+
+// Whether this new category is a leaf that nothing goes to.
+pub fn Plan.is_added(self, target: Id) -> Bool {
+  @new_tree.is_leaf(target) and @sources[target].is_empty()
+}
