@@ -42,13 +42,16 @@ pub fn Tree.find_or_add(edit self, parent: Id, name: Str) -> Id {
   id
 }
 
-// Returns a category's full name, such as "Home > Kitchen > Pans".
-pub fn Tree.path(self, id: Id) -> Text {
-  var names = List<Str>(), at = id
+// Returns the sections above a category, from the top-level one down, and then the category.
+pub fn Tree.lineage(self, id: Id) -> List<Id> {
+  var ids = List<Id>(), at = id
   while at != root {
-    names.push(@names[at])
+    ids.push(at)
     at = @parents[at]
   }
 
-  names.reversed().join(" > ")
+  ids.reversed()
 }
+
+// Returns a category's full name, such as "Home > Kitchen > Pans".
+pub fn Tree.path(self, id: Id) -> Text { @lineage(id).map(at => @names[at]).join(" > ") }
