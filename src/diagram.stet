@@ -1,0 +1,79 @@
+// The two trees face to face, with a link for each line that's drawn between them.
+import ./crossings { Line, count_crossings, crossing_pairs }
+import ./plan { Link, Plan }
+import ./tree { Id, root }
+import ./twins { Twins, matches }
+import ./view { View }
+
+pub data Diagram { left: View, right: View, links: List<Link> }
+
+// Shows both trees in their files' order. One line joins a collapsed section to its twin.
+pub fn Diagram.new(plan: Plan, twins: Twins) -> Diagram {
+  claim result.shows(plan, twins)
+
+  left = View(plan.old_tree, twins.of_old)
+  var links = List<Link>()
+  for source in left.rows() {
+    if twins.of_old[source] is some(twin) {
+      links.push(Link { source, target: twin })
+    } else {
+      for target in plan.targets[source] { links.push(Link { source, target }) }
+    }
+  }
+
+  Diagram { left, right: View(plan.new_tree, twins.of_new), links }
+}
+
+pub spec fn Diagram.shows(self, plan: Plan, twins: Twins) -> Bool {
+  @left.shows(plan.old_tree, twins.of_old) and @right.shows(plan.new_tree, twins.of_new)
+}
+
+// Returns the two rows that each link joins.
+pub fn Diagram.lines(self) -> List<Line> {
+  claim result.size == @links.size
+  claim every at, line in result {
+    @left.rows().get(line.left) == @links[at].source
+      and @right.rows().get(line.right) == @links[at].target
+  }
+
+  left_rows = @left.row_numbers()
+  right_rows = @right.row_numbers()
+  @links.map(link => Line {
+    left: left_rows[link.source] else panic("a link starts at a row"),
+    right: right_rows[link.target] else panic("a section only hides links that go to its twin"),
+  })
+}
+
+pub fn Diagram.crossings(self) -> Int {
+  claim result == crossing_pairs(@lines())
+
+  count_crossings(@lines())
+}
+
+// A leaf that no link starts from has a row of its own, however the trees are collapsed and turned.
+pub proof fn dropped_leaves_have_rows(plan: Plan, twins: Twins, diagram: Diagram, id: Id) {
+  require twins.is_sound(plan), diagram.shows(plan, twins)
+  require id < plan.old_tree.size(), plan.old_tree.is_leaf(id)
+  require every link in plan.links { link.source != id }
+  claim if diagram.left.rows() returns rows { rows.has(id) }
+
+  if diagram.left.visible() returns visible {
+    unmatched_is_visible(plan, twins, diagram.left, visible, id)
+  }
+}
+
+// The sections above an unmatched category are unmatched too, so none of them collapses.
+proof fn unmatched_is_visible(plan: Plan, twins: Twins, left: View, visible: [Id], id: Id) {
+  require twins.is_sound(plan), left.shows(plan.old_tree, twins.of_old), left.reaches(visible)
+  require id < plan.old_tree.size()
+  require every target: Id { not matches(plan, id, target) }
+  claim visible.has(id)
+  decreases id
+
+  if id != root {
+    parent = plan.old_tree.parents[id]
+    prove plan.old_tree.children[parent].has(id)
+    unmatched_is_visible(plan, twins, left, visible, parent)
+    prove left.branches[parent].has(id)
+  }
+}
