@@ -18,14 +18,14 @@ pub fn count_crossings(lines: [Line]) -> Int {
   sort_and_count(edit ends)
 }
 
-spec fn ascends(rows: [Int]) -> Bool {
+pub spec fn ascends(rows: [Int]) -> Bool {
   every j in 0..rows.size {
     every i in 0..j { rows[i] <= rows[j] }
   }
 }
 
 // The number of ways to pick a row from each list so that the first is the greater.
-spec fn inversions_between(first: [Int], second: [Int]) -> Int {
+pub spec fn inversions_between(first: [Int], second: [Int]) -> Int {
   second.sum(row => first.count(other => other > row))
 }
 

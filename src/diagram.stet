@@ -28,6 +28,10 @@ pub spec fn Diagram.shows(self, plan: Plan, twins: Twins) -> Bool {
   @left.shows(plan.old_tree, twins.of_old) and @right.shows(plan.new_tree, twins.of_new)
 }
 
+pub spec fn Diagram.reorders(self, other: Diagram) -> Bool {
+  @left.reorders(other.left) and @right.reorders(other.right) and @links == other.links
+}
+
 // Returns the two rows that each link joins.
 pub fn Diagram.lines(self) -> List<Line> {
   claim result.size == @links.size

@@ -23,6 +23,12 @@ pub spec fn View.shows(self, tree: Tree, twins: [Id?]) -> Bool {
   }
 }
 
+// Each category has the same branches as in `other`, in some order.
+pub spec fn View.reorders(self, other: View) -> Bool {
+  @branches.size == other.branches.size
+    and every id, branches in @branches { is_permutation(branches, other.branches[id]) }
+}
+
 // These categories include the root, and every branch of each of them.
 pub spec fn View.reaches(self, ids: [Id]) -> Bool {
   ids.has(root) and every id in ids {
