@@ -1,0 +1,59 @@
+// Everything that the picture says about a plan. The spec's rules are claimed here.
+import ./crossings { crossing_pairs }
+import ./diagram { Diagram, dropped_leaves_have_rows }
+import ./plan { Plan }
+import ./twins { Twins, find_twins, no_twins }
+import ./untangle { untangle }
+
+pub data Steps { collapse: Bool = true, untangle: Bool = true }
+
+pub type Comparison {
+  pub readonly twins: Twins,
+  pub readonly diagram: Diagram,
+  pub readonly crossings: Int,
+  pub readonly crossings_at_first: Int,  // with the same sections collapsed, in the files' order
+}
+
+pub fn compare(plan: Plan, steps: Steps) -> Comparison {
+  // Each category has just its own children under it, unless it's collapsed and matches its twin.
+  claim result.diagram.shows(plan, result.twins) and result.twins.is_sound(plan)
+
+  // Each old leaf that no link starts from has a row.
+  claim if result.diagram.left.rows() returns rows {
+    every id in 0..plan.old_tree.size() {
+      if plan.old_tree.is_leaf(id) and not plan.links.any(link => link.source == id) {
+        rows.has(id)
+      }
+    }
+  }
+
+  // Both counts are exact, and untangling adds no crossings.
+  claim result.crossings == crossing_pairs(result.diagram.lines())
+  claim result.crossings_at_first == crossing_pairs(Diagram(plan, result.twins).lines())
+  claim result.crossings <= result.crossings_at_first
+
+  twins = if steps.collapse { find_twins(plan) } else { no_twins(plan) }
+  start = Diagram(plan, twins)
+  diagram = if steps.untangle { untangle(start) } else { copy start }
+  prove diagram.shows(plan, twins)
+  prove every id in 0..plan.old_tree.size() {
+    if plan.old_tree.is_leaf(id) and not plan.links.any(link => link.source == id) {
+      if diagram.left.rows() returns rows { rows.has(id) }
+    }
+  } by {
+    dropped_leaves_have_rows(plan, twins, diagram, id)
+  }
+
+  Comparison {
+    crossings: diagram.crossings(),
+    crossings_at_first: start.crossings(),
+    twins,
+    diagram,
+  }
+}
+
+pub fn Comparison.summary(self) -> Text {
+  count = @crossings.with_noun("crossing", "crossings")
+  if @crossings == @crossings_at_first { return count }
+  "{count}, down from {@crossings_at_first.with_commas()}"
+}
