@@ -55,3 +55,10 @@ pub fn Tree.lineage(self, id: Id) -> List<Id> {
 
 // Returns a category's full name, such as "Home > Kitchen > Pans".
 pub fn Tree.path(self, id: Id) -> Text { @lineage(id).map(at => @names[at]).join(" > ") }
+
+// Returns the number of leaves in each category. A leaf counts itself.
+pub fn Tree.leaf_counts(self) -> List<Int> {
+  var counts = @children.map(below => if below.is_empty() { 1 } else { 0 })
+  for id in reverse 1..@size() { counts[@parents[id]] += counts[id] }
+  counts
+}
