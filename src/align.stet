@@ -1,5 +1,4 @@
-// Spaces the rows of both sides so that many lines lie level, as in a side-by-side diff. What
-// slants is then what moved.
+// Spaces the rows of both sides so that many lines lie level, as in a side-by-side diff.
 import ./crossings { Line }
 
 // Each row's distance from the top of its side, and the side's whole height.
