@@ -62,16 +62,22 @@ fn find_heirs(plan: Plan) -> Map<Id, Id> {
 
 // Says what happened between an old category and a new one, which may be two whole sections.
 pub fn Counterparts.change(self, plan: Plan, link: Link) -> Change {
-  new_parent = plan.new_tree.parents[link.target]
+  // Contents that go from a section to its sibling have moved, even if they all go together.
+  same_place = if plan.old_tree.is_leaf(link.source) {
+    @of_old.get(plan.old_tree.parents[link.source]) == plan.new_tree.parents[link.target]
+  } else {
+    @of_old.get(link.source) == link.target
+  }
+
   classify(
     splits: plan.targets[link.source].size > 1,
     merges: plan.sources[link.target].size > 1,
-    same_parent: @of_old.get(plan.old_tree.parents[link.source]) == new_parent,
+    same_place: same_place,
     same_name: plan.old_tree.names[link.source] == plan.new_tree.names[link.target],
   )
 }
 
-table classify(splits: Bool, merges: Bool, same_parent: Bool, same_name: Bool) -> Change {
+table classify(splits: Bool, merges: Bool, same_place: Bool, same_name: Bool) -> Change {
   true  | true  | _     | _     => :split_and_merge
   true  | false | _     | _     => :split
   false | true  | _     | _     => :merge

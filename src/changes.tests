@@ -1,4 +1,4 @@
-import ./samples { sample }
+import ./samples { random_plan, sample }
 
 fn changes(plan: Plan) -> List<Change> {
   counterparts = Counterparts(plan)
@@ -47,4 +47,17 @@ test "a section that keeps its name isn't taken for another" {
 
 test "a leaf isn't a section's namesake" {
   expect changes(sample("A > a", "A; B > a", "a,a")) == [:unchanged]
+}
+
+test "a category that keeps its path is no move, and an unchanged one keeps its name" (seed: u32) {
+  plan = random_plan(seed)
+  for at, change in changes(plan) {
+    link = plan.links[at]
+    (from, to) = (plan.old_tree.path(link.source), plan.new_tree.path(link.target))
+    if from == to { expect change is not :move | :rename }
+    if change is :unchanged {
+      expect plan.old_tree.names[link.source] == plan.new_tree.names[link.target]
+      expect from == to or not renamed_sections(plan).is_empty()
+    }
+  }
 }

@@ -1,0 +1,135 @@
+// These read the SVG back, and check the rules on what a merchandiser would see.
+import ./comparison { Steps, compare }
+import ./samples { random_plan, sample }
+
+// A category or a link, with the numbers of its first path.
+type Shape { title: Text, numbers: List<Int>, source: Text }
+
+fn between(text: Str, start: Str, end: Str) -> Text {
+  (_, some(rest)) = text.cut_text(start) else panic("there's no {start}")
+  rest.cut_text(end).0
+}
+
+fn shapes(svg: Str, group: Str) -> List<Shape> {
+  between(svg, "<g id=\"{group}\">", "\n</g>")
+    .lines()
+    .filter(line => not line.is_empty())
+    .map(line => Shape {
+      title: between(line, "<title>", "</title>").replace("&gt;", ">"),
+      numbers: between(line, ` d="`, `"`).words().filter_map(word => word.to_int()),
+      source: line,
+    })
+}
+
+fn Shape.start_y(self) -> Int { @numbers[1] }
+
+fn Shape.end_y(self) -> Int { @numbers[7] }
+
+// The middle of a category's label.
+fn Shape.y(self) -> Int {
+  (between(@source, ` y="`, `"`).to_int() else panic("y is a number")) + 10
+}
+
+fn titled(shapes: [Shape], title: Str) -> Shape {
+  [only] = shapes.filter(shape => shape.title == title) else panic("{title} isn't there once")
+  only
+}
+
+fn drawn(plan: Plan, steps: Steps = Steps {}) -> Text { draw(plan, compare(plan, steps)) }
+
+test "the count is that of the curves that cross" (seed: u32, steps: Steps) {
+  plan = random_plan(seed)
+  comparison = compare(plan, steps)
+  curves = shapes(draw(plan, comparison), "links")
+  var crossings = 0
+  for at, a in curves {
+    for b in curves[..at] {
+      expect [0, 2, 4, 6].all(x => a.numbers[x] == b.numbers[x])
+      if (a.start_y() - b.start_y()) * (a.end_y() - b.end_y()) < 0 { crossings += 1 }
+    }
+  }
+
+  expect comparison.crossings == crossings
+}
+
+test "each category's branch comes from its own parent" (seed: u32, steps: Steps) {
+  svg = drawn(random_plan(seed), steps)
+  for side in ["old", "new"] {
+    categories = shapes(svg, side)
+    for category in categories {
+      expect category.numbers[7] == category.y()
+      if category.title.cut_last('>') is (parent, some(_)) {
+        expect category.start_y() == titled(categories, parent.trim()).y()
+      }
+    }
+  }
+}
+
+test "the leaves with no destination are all drawn, and marked" (seed: u32, steps: Steps) {
+  plan = random_plan(seed)
+  var expected = List<Text>()
+  for id in 1..plan.old_tree.size() {
+    if plan.old_tree.is_leaf(id) and plan.links.all(link => link.source != id) {
+      expected.push(plan.old_tree.path(id))
+    }
+  }
+
+  marked =
+    shapes(drawn(plan, steps), "old").filter(shape => shape.source.contains("no destination"))
+  expect marked.map(shape => shape.title).sorted() == expected.sorted()
+}
+
+test "a link runs between its two labels, and collapsing hides no change" (seed: u32) {
+  plan = random_plan(seed)
+  svg = drawn(plan)
+  (old_labels, new_labels) = (shapes(svg, "old"), shapes(svg, "new"))
+  counterparts = Counterparts(plan)
+  for link in plan.links {
+    (from, to) = (plan.old_tree.path(link.source), plan.new_tree.path(link.target))
+    start = nearest(old_labels, from)
+    end = nearest(new_labels, to)
+    expect from.trim_prefix(start.title) == to.trim_prefix(end.title)
+
+    [curve] = shapes(svg, "links").filter(c => c.start_y() == start.y() and c.end_y() == end.y())
+      else panic("one curve joins them")
+    change = counterparts.change(plan, link)
+    is_in_renamed_section = change is :unchanged and start.source.contains(Color.blue.tint)
+    expect between(curve.source, `stroke="`, `"`)
+      == color_of(if is_in_renamed_section { :rename } else { change }).ink
+  }
+}
+
+// Finds a leaf's label, or that of the section that it's collapsed into.
+fn nearest(labels: [Shape], path: Str) -> Shape {
+  labels
+      .filter(label => "{path} >".starts_with("{label.title} >"))
+      .max_by(label => label.title.size)
+    else panic("a top-level category is always drawn")
+}
+
+test "each kind of change has its color" {
+  plan = sample("a; b; c; d; e", "a; x; S > c; y; z", "a,a; b,x; c,c; d,y; d,z; e,z")
+  links = shapes(drawn(plan), "links")
+  for (title, colors) in [
+    ("unchanged: a → a", "#b8c1cb"),
+    ("rename: b → x", "#1670c9"),
+    ("move: c → S > c", "#dd7500"),
+    ("split: d → y", "#00936a"),
+    ("merge: e → z", "#ad3fa8"),
+    ("split and merge: d → z", "#00936a #ad3fa8"),
+  ] {
+    strokes = titled(links, title).source.split_text(`stroke="`).list()
+    expect strokes[1..].map(rest => rest[..7]).join(" ") == colors
+  }
+}
+
+test "a name can't add markup" {
+  svg = drawn(sample("<b>R&D</b>", "]]><script>", "<b>R&D</b>,]]><script>"))
+  expect svg.contains(">&lt;b&gt;R&amp;D&lt;/b&gt;<")
+  expect not svg.contains("<b>") and not svg.contains("<script") and not svg.contains("]]>")
+}
+
+test "a collapsed section isn't a rename while its old name is still there" {
+  plan = sample("Sale > a", "Outlet > a; Sale > b", "a,a")
+  expect shapes(drawn(plan), "links").map(link => link.title) == ["move: Sale → Outlet"]
+}
