@@ -3,14 +3,18 @@ import markup
 import ./changes { Change, Counterparts }
 import ./comparison { Comparison }
 import ./layout { Label, Layout, Wing, note_gap, padding }
+import ./legend
 import ./palette { Color, color_of }
 import ./plan { Link, Plan }
 import ./tree { Id, Tree, root }
-import ./typeface { family, font_size }
+import ./typeface { family, font_size, text_width }
 
 const margin = 32
-const inset = 8   // between the labels and the ends of the lines
-const corner = 7  // the radius of a branch's bend
+const headings_width = 860
+const header_height = 116
+const swatch = 26  // the length of a legend's sample line
+const inset = 8    // between the labels and the ends of the lines
+const corner = 7   // the radius of a branch's bend
 
 // One tree, placed on the page. `direction` is 1 if it grows to the right, and -1 if to the left.
 type Half {
@@ -34,8 +38,10 @@ pub fn draw(plan: Plan, comparison: Comparison) -> Text {
 
   // A taller picture gets a wider gap, so that its lines are less steep.
   gap = 300 + min(layout.height / 12, 600)
-  width = layout.left.width + gap + layout.right.width + 2 * margin
-  height = layout.height
+  entries = legend.entries(plan, counterparts)
+  header_width = max(headings_width, legend_width(entries))
+  width = max(layout.left.width + gap + layout.right.width, header_width) + 2 * margin
+  height = header_height + layout.height + margin / 2
   left = Half {
     tree: plan.old_tree,
     wing: layout.left,
@@ -63,16 +69,56 @@ pub fn draw(plan: Plan, comparison: Comparison) -> Text {
   svg: Html = """
     <svg xmlns="http://www.w3.org/2000/svg" width="{width}" height="{height}" viewBox="0 0 {width} {height}" font-family="{family}" font-size="{font_size}">
     <rect width="{width}" height="{height}" fill="#ffffff"/>
+    {draw_headings(plan, comparison, width)}
+    <g id="legend">
+    {draw_legend(entries, width)}</g>
+    <g transform="translate(0 {header_height})">
     <g id="old">
     {left.draw()}</g>
     <g id="new">
     {right.draw()}</g>
     <g id="links">
     {links}</g>
+    </g>
     </svg>
 
     """
   svg.xml()
+}
+
+fn draw_headings(plan: Plan, comparison: Comparison, width: Int) -> Html {
+  left = heading(margin, "start", "Old tree", legend.old_caption(plan))
+  middle = heading(width / 2, "middle", "Where everything goes", comparison.summary())
+  right = heading(width - margin, "end", "New tree", legend.new_caption(plan))
+  "{left}\n{middle}\n{right}"
+}
+
+fn heading(x: Int, anchor: Str, title: Str, caption: Str) -> Html {
+  """
+    <text x="{x}" y="42" text-anchor="{anchor}" font-size="19" font-weight="bold" fill="{Color.plain.ink}">{title}</text><text x="{x}" y="62" text-anchor="{anchor}" fill="{Color.quiet.ink}">{caption}</text>
+    """
+}
+
+fn entry_width(entry: legend.Entry) -> Int { swatch + text_width(entry.text) + 4 * inset }
+
+fn legend_width(entries: [legend.Entry]) -> Int { entries.sum(entry => entry_width(entry)) }
+
+fn draw_legend(entries: [legend.Entry], width: Int) -> List<Html> {
+  band: Html = """
+    <rect x="{margin}" y="78" width="{width - 2 * margin}" height="32" rx="6" fill="{Color.quiet.tint}"/>
+
+    """
+  var parts: List<Html> = [band], x = (width - legend_width(entries) + 3 * inset) / 2
+  for entry in entries {
+    sample = stroke("M {x} 94 h {swatch}", entry.change, 3)
+    parts.push("""
+      {sample}<text x="{x + swatch + inset}" y="98" fill="{Color.plain.ink}">{entry.text}</text>
+
+      """)
+    x += entry_width(entry)
+  }
+
+  parts
 }
 
 // All the curves have the same x at each step, so two of them cross once if their ends are in

@@ -40,7 +40,8 @@ fn drawn(plan: Plan, steps: Steps = Steps {}) -> Text { draw(plan, compare(plan,
 test "the count is that of the curves that cross" (seed: u32, steps: Steps) {
   plan = random_plan(seed)
   comparison = compare(plan, steps)
-  curves = shapes(draw(plan, comparison), "links")
+  svg = draw(plan, comparison)
+  curves = shapes(svg, "links")
   var crossings = 0
   for at, a in curves {
     for b in curves[..at] {
@@ -50,6 +51,7 @@ test "the count is that of the curves that cross" (seed: u32, steps: Steps) {
   }
 
   expect comparison.crossings == crossings
+  expect svg.contains(">{crossings} crossing")
 }
 
 test "each category's branch comes from its own parent" (seed: u32, steps: Steps) {

@@ -1,0 +1,25 @@
+import ./samples { sample }
+
+fn texts(plan: Plan) -> Text {
+  entries(plan, Counterparts(plan)).map(entry => entry.text).join(", ")
+}
+
+test "sections count as renames, and what's in them as unchanged or moved" {
+  plan = sample(
+    "A > a; A > b; S > c; S > d; e",
+    "B > a; B > b; X > S > c; X > S > d; f",
+    "a,a; b,b; c,c; d,d; e,f",
+  )
+  expect texts(plan) == "2 unchanged, 3 renames, 2 moves, 0 splits, 0 merges"
+}
+
+test "a split or a merge counts once" {
+  expect texts(sample("a; b", "x; y; z", "a,x; a,y; a,z; b,z"))
+    == "0 unchanged, 0 renames, 0 moves, 1 split, 1 merge, split and merge"
+}
+
+test "the captions count the leaves, and those with no link" {
+  plan = sample("A > a; A > b; c", "a", "a,a")
+  expect old_caption(plan) == "3 categories, 2 with no destination"
+  expect new_caption(plan) == "1 category, 0 new"
+}
