@@ -1,6 +1,12 @@
 // Reduces a diagram's crossings by turning the branches of each tree in turn.
+import random
 import ./diagram { Diagram }
-import ./rotate { rotate }
+import ./rotate { rotate, slide }
+import ./tree { root }
+import ./view { View }
+
+// The categories and lines that all the nudges together may visit. This bounds their time.
+const effort = 5_000_000
 
 type Side = left | right
 
@@ -44,9 +50,59 @@ fn settle(start: Diagram, first: Side) -> Diagram {
   best
 }
 
-// The old tree turns first, so that the new one keeps its planned order where it can.
+// Moves one branch at random. Those near the root are likelier, since they carry the most lines.
+fn nudge(edit view: View, edit rng: random.Rng) {
+  claim view.reorders(old view)
+
+  var id = root
+  loop {
+    sections = view.branches[id].filter(branch => not view.branches[branch].is_empty())
+    if sections.is_empty() or (view.branches[id].size > 1 and rng.below(5) < 2) { break }
+    id = sections[rng.below(sections.size)]
+  }
+
+  count = view.branches[id].size
+  slide(edit view.branches[id], rng.below(count), rng.below(count))
+}
+
+fn settle_after_nudge(start: Diagram, side: Side, edit rng: random.Rng) -> Diagram {
+  claim result.reorders(start)
+
+  var nudged = copy start
+  match side {
+    :left => nudge(edit nudged.left, edit rng)
+    :right => nudge(edit nudged.right, edit rng)
+  }
+
+  settle(nudged, side.other())
+}
+
+// A small diagram doesn't need many nudges, and a large one can't afford them.
+fn nudge_count(diagram: Diagram) -> Int {
+  shown = diagram.left.visible().size + diagram.right.visible().size + diagram.links.size
+  in_all = diagram.left.branches.size + diagram.right.branches.size
+  min(10 * shown, effort / (shown + in_all / 16))
+}
+
+// Taking turns gets stuck where a section and its match would have to move together. So this then
+// moves a branch of one tree, lets the other follow, and keeps the outcome only if it's better.
 pub fn untangle(start: Diagram) -> Diagram {
   claim result.reorders(start) and result.crossings() <= start.crossings()
 
-  settle(start, :left)
+  // The old tree turns first, so that the new one keeps its planned order where it can.
+  var best = settle(start, :left)
+  var fewest = best.crossings()
+
+  // The seed is fixed, so that the same files always give the same picture.
+  var rng = random.new(1)
+  for turn in 0..nudge_count(start) {
+    invariant best.reorders(start) and fewest == best.crossings() and fewest <= start.crossings()
+
+    if fewest == 0 { break }
+    next = settle_after_nudge(best, if turn % 2 == 0 { :left } else { :right }, edit rng)
+    crossings = next.crossings()
+    if crossings < fewest { (best, fewest) = (next, crossings) }
+  }
+
+  best
 }

@@ -1,6 +1,7 @@
 import random
 import ./plan { Plan }
 import ./samples { random_plan, sample }
+import ./tree { Id }
 import ./twins { find_twins, no_twins }
 
 fn expanded(plan: Plan) -> Diagram { Diagram(plan, no_twins(plan)) }
@@ -45,4 +46,56 @@ test "no two neighboring branches are better the other way up" (seed: u32) {
       }
     }
   }
+}
+
+test "a nudge gets past an order that neither tree can improve alone" {
+  start = expanded(sample("A > a; A > c; b; d", "B > c; B > b; a; d", "a,a; b,b; c,c; d,d"))
+  expect settle(start, :left).crossings() == 1
+  expect untangle(start).crossings() == 0
+}
+
+// Lists every order that the rows under these branches can have.
+fn all_orders(view: View, branches: [Id]) -> List<List<Id>> {
+  if branches.is_empty() { return [[]] }
+  var orders = List<List<Id>>()
+  for at, first in branches {
+    below = view.branches[first]
+    tops: List<List<Id>> = if below.is_empty() { [[first]] } else { all_orders(view, below) }
+    for rest in all_orders(view, branches[..at] + branches[at + 1..]) {
+      for top in tops { orders.push(top + rest) }
+    }
+  }
+
+  orders
+}
+
+fn fewest_possible(diagram: Diagram) -> Int {
+  var fewest = Int.max_value()
+  right_orders = all_orders(diagram.right, diagram.right.branches[root])
+  for left in all_orders(diagram.left, diagram.left.branches[root]) {
+    for right in right_orders {
+      ends = diagram.links.map(link => (row_of(left, link.source), row_of(right, link.target)))
+      fewest = min(fewest, ends.sum(((a, b)) => ends.count(((c, d)) => a < c and b > d)))
+    }
+  }
+
+  fewest
+}
+
+fn row_of(order: [Id], id: Id) -> Int { order.find(id) else panic("a link ends at a row") }
+
+// Six leaves in three sections on each side, which are dealt out afresh, and one more link.
+fn scrambled(seed: u64) -> Plan {
+  var rng = random.new(seed), names = List.filled_by(6, at => "leaf{at}")
+  old_paths = List.filled_by(6, at => "Old{at / 2} > {names[at]}")
+  rng.shuffle(edit names)
+  new_paths = List.filled_by(6, at => "New{at / 2} > {names[at]}")
+  rows = names.map(name => "{name},{name}") + ["leaf{rng.below(6)},leaf{rng.below(6)}"]
+  sample(old_paths.join("; "), new_paths.join("; "), rows.join("; "))
+}
+
+// The search doesn't promise the best order, so this has fixed seeds.
+test "these small diagrams get the fewest crossings that any order has" {
+  start = expanded(scrambled(u64(each(0..40))))
+  expect untangle(start).crossings() == fewest_possible(start)
 }
