@@ -20,3 +20,22 @@
 4. The reported crossing count is exact.
 5. Untangling never leaves more crossings than the files' own order has.
 6. Every link is drawn in the color of what happened to it, unless it's in a collapsed section.
+
+## Other rules
+
+- An old section and a new one are the same section if their parents are, and they have the same
+  name. Failing that, it's a rename if they share over half of the links of each, and neither has a
+  namesake there. So what goes from "Sale" to "Outlet" has moved if "Sale" is still there.
+- A link of a split or a merge has that color, even if it also moves or keeps its name.
+- The legend counts the whole plan, collapsed or not. A split or a merge counts once, a renamed
+  section is one rename, and a moved section is a move for each lowest category in it.
+- The captions' "categories", and a collapsed section's "inside", count lowest categories.
+- The same files always give the same picture. Branches keep the files' order unless another is
+  found with fewer crossings, and the old tree turns first.
+- Names are case-sensitive, but spacing and the encoding of accents are ignored. A ">" that stands
+  alone separates a path's names, and one that doesn't, as in "Ages >5", is part of a name.
+- A tree is refused if it's empty, lists a category twice, has a control character in a name, or has
+  indentation that matches no line above. Blank lines are skipped, and there are no comments.
+- In the links, other columns are ignored, a repeated row counts once, and a row with a blank cell
+  links nothing. A top-level lowest category's name means that one, since it's also its path.
+- `-o` may not name one of the inputs.
