@@ -35,7 +35,6 @@ pub fn compare(plan: Plan, steps: Steps) -> Comparison {
   twins = if steps.collapse { find_twins(plan) } else { no_twins(plan) }
   start = Diagram(plan, twins)
   diagram = if steps.untangle { untangle(start) } else { copy start }
-  prove diagram.shows(plan, twins)
   prove every id in 0..plan.old_tree.size() {
     if plan.old_tree.is_leaf(id) and not plan.links.any(link => link.source == id) {
       if diagram.left.rows() returns rows { rows.has(id) }

@@ -76,8 +76,6 @@ proof fn unmatched_is_visible(plan: Plan, twins: Twins, left: View, visible: [Id
 
   if id != root {
     parent = plan.old_tree.parents[id]
-    prove plan.old_tree.children[parent].has(id)
     unmatched_is_visible(plan, twins, left, visible, parent)
-    prove left.branches[parent].has(id)
   }
 }

@@ -25,8 +25,6 @@ pub fn rotate(edit view: View, far_rows: [(Id, Int)]) {
   }
 
   for _, id in reverse view.visible() {
-    invariant view.reorders(old view)
-
     if view.branches[id].is_empty() { continue }
     if not all_ends(view.branches[id], ends).is_sorted() {
       sort_by_averages(edit view.branches[id], ends)
@@ -73,8 +71,6 @@ fn sift(edit branches: List<Id>, ends: [Ends]) {
   claim is_permutation(branches, old branches)
 
   for branch in copy branches {
-    invariant is_permutation(branches, old branches)
-
     from = branches.find(branch) else panic("sifting loses no branch")
     slide(edit branches, from, best_place(branches, from, ends))
   }

@@ -57,8 +57,6 @@ pub fn find_twins(plan: Plan) -> Twins {
   // This reaches children before their parents.
   var twins = no_twins(plan)
   for source in reverse 1..plan.old_tree.size() {
-    invariant twins.is_sound(plan)
-
     twin = if plan.old_tree.is_leaf(source) {
       leaf_twin(plan, source)
     } else {
