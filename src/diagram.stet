@@ -10,6 +10,7 @@ pub data Diagram { left: View, right: View, links: List<Link> }
 // Shows both trees in their files' order. One line joins a collapsed section to its twin.
 pub fn Diagram.new(plan: Plan, twins: Twins) -> Diagram {
   claim result.shows(plan, twins)
+  claim result.left.keeps_order_of(plan.old_tree) and result.right.keeps_order_of(plan.new_tree)
 
   left = View(plan.old_tree, twins.of_old)
   var links = List<Link>()

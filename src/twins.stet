@@ -31,7 +31,7 @@ spec fn same_name(plan: Plan, source: Id, target: Id) -> Bool {
   plan.old_tree.names.get(source) == plan.new_tree.names.get(target)
 }
 
-// Twins name each other, and match.
+// Each category that has a twin matches it.
 pub spec fn Twins.is_sound(self, plan: Plan) -> Bool {
   @of_old.size == plan.old_tree.size()
     and @of_new.size == plan.new_tree.size()

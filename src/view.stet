@@ -7,7 +7,7 @@ pub data View { branches: List<List<Id>> }
 // Shows the tree in its file's order, and collapses each section that has a twin.
 pub fn View.new(tree: Tree, twins: [Id?]) -> View {
   require twins.size == tree.size()
-  claim result.shows(tree, twins)
+  claim result.shows(tree, twins) and result.keeps_order_of(tree)
 
   View { branches: List.filled_by(tree.size(), id => open_children(tree, twins, id)) }
 }
@@ -21,6 +21,10 @@ pub spec fn View.shows(self, tree: Tree, twins: [Id?]) -> Bool {
   @branches.size == tree.size() == twins.size and every id, branches in @branches {
     if twins[id] is none { is_permutation(branches, tree.children[id]) } else { branches.size == 0 }
   }
+}
+
+pub spec fn View.keeps_order_of(self, tree: Tree) -> Bool {
+  every id, branches in @branches { branches.size == 0 or tree.children.get(id) == branches }
 }
 
 // Each category has the same branches as in `other`, in some order.
