@@ -1,4 +1,5 @@
-import ./samples { random_plan, sample }
+import ./model
+import ./samples { random_files, random_plan, sample }
 
 fn changes(plan: Plan) -> List<Change> {
   counterparts = Counterparts(plan)
@@ -59,5 +60,14 @@ test "a category that keeps its path is no move, and an unchanged one keeps its 
       expect plan.old_tree.names[link.source] == plan.new_tree.names[link.target]
       expect from == to or not renamed_sections(plan).is_empty()
     }
+  }
+}
+
+test "the changes and the renamed sections are the model's" (seed: u32) {
+  for files in random_files(seed) {
+    plan = files.plan()
+    expect changes(plan) == model.links(files).map(((from, to)) => model.change(files, from, to))
+    expect renamed_sections(plan).sorted()
+      == model.renamed_sections(files).map(((from, to)) => "{from} -> {to}").sorted()
   }
 }

@@ -1,6 +1,7 @@
 // These read the SVG back, and check the rules on what a merchandiser would see.
 import ./comparison { Steps, compare }
-import ./samples { random_plan, sample }
+import ./model
+import ./samples { Files, random_files, random_plan, sample }
 
 // A category or a link, with the numbers of its first path.
 type Shape { title: Text, numbers: List<Int>, source: Text }
@@ -81,23 +82,77 @@ test "the leaves with no destination are all drawn, and marked" (seed: u32, step
   expect marked.map(shape => shape.title).sorted() == expected.sorted()
 }
 
-test "a link runs between its two labels, and collapsing hides no change" (seed: u32) {
-  plan = random_plan(seed)
-  svg = drawn(plan)
-  (old_labels, new_labels) = (shapes(svg, "old"), shapes(svg, "new"))
-  counterparts = Counterparts(plan)
-  for link in plan.links {
-    (from, to) = (plan.old_tree.path(link.source), plan.new_tree.path(link.target))
+// The colors of a line's strokes, from the bottom one up.
+fn Shape.colors(self) -> Text {
+  @source.split_text(`stroke="`).list()[1..].map(rest => rest[..7]).join(" ")
+}
+
+table colors(change: Change) -> Str {
+  :unchanged       => "#b8c1cb"
+  :rename          => "#1670c9"
+  :move            => "#dd7500"
+  :split           => "#00936a"
+  :merge           => "#ad3fa8"
+  :split_and_merge => "#00936a #ad3fa8"
+}
+
+fn check_links(files: Files, svg: Str) {
+  (old_labels, new_labels, curves) = (shapes(svg, "old"), shapes(svg, "new"), shapes(svg, "links"))
+  renamed = model.renamed_sections(files)
+  var used = Set<Text>()
+  for (source, target) in files.rows {
+    (from, to) = (source.join(" > "), target.join(" > "))
     start = nearest(old_labels, from)
     end = nearest(new_labels, to)
     expect from.trim_prefix(start.title) == to.trim_prefix(end.title)
 
-    [curve] = shapes(svg, "links").filter(c => c.start_y() == start.y() and c.end_y() == end.y())
+    [curve] = curves.filter(c => c.start_y() == start.y() and c.end_y() == end.y())
       else panic("one curve joins them")
-    change = counterparts.change(plan, link)
-    is_in_renamed_section = change is :unchanged and start.source.contains(Color.blue.tint)
-    expect between(curve.source, `stroke="`, `"`)
-      == color_of(if is_in_renamed_section { :rename } else { change }).ink
+    used.add(curve.title)
+    expect curve.title.ends_with(": {start.title} → {end.title}")
+    expect curve.source.contains(`stroke-width="6"`) == (start.title != from)
+    change = model.change(files, source, target)
+    is_in_renamed_section = change is :unchanged and renamed.has((start.title, end.title))
+    expect curve.colors() == colors(if is_in_renamed_section { :rename } else { change })
+  }
+
+  expect used.size == curves.size
+}
+
+test "each link has one curve between its labels, in its color, and there's no other curve" (
+  seed: u32,
+  steps: Steps,
+) {
+  for files in random_files(seed) { check_links(files, drawn(files.plan(), steps)) }
+}
+
+test "the blue sections are the renamed ones" (seed: u32, steps: Steps) {
+  for files in random_files(seed) {
+    svg = drawn(files.plan(), steps)
+    renamed = model.renamed_sections(files)
+    for (side, paths) in [
+      ("old", renamed.map(pair => pair.0)),
+      ("new", renamed.map(pair => pair.1)),
+    ] {
+      for label in shapes(svg, side) {
+        expect label.source.contains(`fill="#e1effc"`) == paths.has(label.title)
+      }
+    }
+  }
+}
+
+test "the legend and the captions count the whole plan" (seed: u32, steps: Steps) {
+  for files in random_files(seed) {
+    svg = drawn(files.plan(), steps)
+    lines = between(svg, `<g id="legend">`, "\n</g>").lines().filter(line => line.contains("<text"))
+    listed = lines.map(
+      line => (
+        between(line, `fill="#1f2933">`, "<"),
+        Shape { title: "", numbers: [], source: line }.colors(),
+      )
+    )
+    expect listed == model.legend(files).map(((text, change)) => (text, "{colors(change)}"))
+    for caption in model.captions(files) { expect svg.contains(">{caption}<") }
   }
 }
 
@@ -112,7 +167,7 @@ fn nearest(labels: [Shape], path: Str) -> Shape {
 test "each kind of change has its color" {
   plan = sample("a; b; c; d; e", "a; x; S > c; y; z", "a,a; b,x; c,c; d,y; d,z; e,z")
   links = shapes(drawn(plan), "links")
-  for (title, colors) in [
+  for (title, expected) in [
     ("unchanged: a → a", "#b8c1cb"),
     ("rename: b → x", "#1670c9"),
     ("move: c → S > c", "#dd7500"),
@@ -120,8 +175,7 @@ test "each kind of change has its color" {
     ("merge: e → z", "#ad3fa8"),
     ("split and merge: d → z", "#00936a #ad3fa8"),
   ] {
-    strokes = titled(links, title).source.split_text(`stroke="`).list()
-    expect strokes[1..].map(rest => rest[..7]).join(" ") == colors
+    expect titled(links, title).colors() == expected
   }
 }
 

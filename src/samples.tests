@@ -13,6 +13,22 @@ pub fn sample(old_paths: Str, new_paths: Str, link_rows: Str) -> Plan {
   )
 }
 
+// The names from a top-level category down to this one.
+pub type Names = List<Text>
+
+// What the three files say: each tree's lowest categories, and the rows of the links.
+pub data Files { old_leaves: List<Names>, new_leaves: List<Names>, rows: List<(Names, Names)> }
+
+pub fn Files.plan(self) -> Plan {
+  sample(
+    @old_leaves.map(leaf => leaf.join(" > ")).join("; "),
+    @new_leaves.map(leaf => leaf.join(" > ")).join("; "),
+    @rows.map(((from, to)) => "{from.join(" > ")},{to.join(" > ")}").join("; "),
+  )
+}
+
+fn split(path: Str) -> Names { path.split_text(" > ").map(name => "{name}") }
+
 fn random_section(edit rng: random.Rng) -> List<Text> {
   List.filled_by(rng.below(4), _ => "S{rng.below(3)}")
 }
@@ -22,10 +38,10 @@ fn random_leaf(edit rng: random.Rng) -> Text {
 }
 
 // Makes a small tree and reorganizes it in every kind of way. Its few names often clash.
-pub fn random_plan(seed: u32) -> Plan {
+fn reorganized(seed: u32) -> Files {
   var rng = random.new(u64(seed))
   var old_paths = Set.of(List.filled_by(1 + rng.below(16), _ => random_leaf(edit rng))).keys()
-  var new_paths = Set<Text>(), rows = List<Text>()
+  var new_paths = Set<Text>(), rows = List<(Names, Names)>()
 
   // One whole section is renamed or moved.
   from = "S{rng.below(3)} > "
@@ -42,7 +58,7 @@ pub fn random_plan(seed: u32) -> Plan {
 
     for target in targets {
       new_paths.add(target)
-      rows.push("{path},{target}")
+      rows.push((split(path), split(target)))
     }
   }
 
@@ -50,5 +66,40 @@ pub fn random_plan(seed: u32) -> Plan {
   var shuffled = new_paths.keys()
   rng.shuffle(edit shuffled)
   rng.shuffle(edit old_paths)
-  sample(old_paths.join("; "), shuffled.join("; "), rows.join("; "))
+  Files {
+    old_leaves: old_paths.map(path => split(path)),
+    new_leaves: shuffled.map(path => split(path)),
+    rows,
+  }
+}
+
+pub fn random_plan(seed: u32) -> Plan { reorganized(seed).plan() }
+
+fn crowded_leaves(edit rng: random.Rng) -> List<Names> {
+  count = 1 + rng.below(8)
+  paths = List.filled_by(count, _ => List.filled_by(1 + rng.below(3), _ => "N{rng.below(3)}"))
+  Set.of(paths)
+    .keys()
+    .filter(path => not paths.any(o => o.size > path.size and o[..path.size] == path))
+}
+
+// Makes two unrelated trees from three names, which leaves and sections share, and links them at
+// random. So there are many namesakes, repeated rows, and sections that share just half their
+// links.
+fn crowded(seed: u32) -> Files {
+  var rng = random.new(u64(seed))
+  old_leaves = crowded_leaves(edit rng)
+  new_leaves = crowded_leaves(edit rng)
+  var rows = List<(Names, Names)>()
+  for _ in 0..rng.below(7) {
+    rows.push((old_leaves[rng.below(old_leaves.size)], new_leaves[rng.below(new_leaves.size)]))
+  }
+
+  Files { old_leaves, new_leaves, rows }
+}
+
+// Makes several plans of each kind, since one seldom has a tie or a clash that matters.
+pub fn random_files(seed: u32) -> List<Files> {
+  List.filled_by(2, at => reorganized(seed +% u32(at)))
+    + List.filled_by(6, at => crowded(seed *% 6 +% u32(at)))
 }

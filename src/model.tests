@@ -1,0 +1,92 @@
+// A slow model of what each link means, written from NOTES.md. It works on the paths in the files,
+// and must share no code with the program that it checks.
+import ./changes { Change }
+import ./samples { Files, Names }
+
+// A repeated row counts once.
+pub fn links(files: Files) -> List<(Names, Names)> { Set.of(files.rows).keys() }
+
+fn parent(path: [Text]) -> Names { copy path[..path.size - 1] }
+
+fn name(path: [Text]) -> Text { path[path.size - 1] }
+
+fn is_inside(leaf: [Text], section: [Text]) -> Bool {
+  leaf.size > section.size and leaf[..section.size] == section
+}
+
+fn sections(leaves: [Names]) -> List<Names> {
+  var found = Set<Names>()
+  for leaf in leaves {
+    for depth in 1..leaf.size { found.add(copy leaf[..depth]) }
+  }
+
+  found.keys()
+}
+
+fn is_same_section(files: Files, was: [Text], now: [Text]) -> Bool {
+  if was.is_empty() or now.is_empty() { return was == now }
+  if not is_same_section(files, parent(was), parent(now)) { return false }
+  if name(was) == name(now) { return true }
+  if sections(files.new_leaves).has(parent(now) + [name(was)]) { return false }
+  if sections(files.old_leaves).has(parent(was) + [name(now)]) { return false }
+
+  leaving = links(files).filter(((from, _)) => is_inside(from, was))
+  arriving = links(files).filter(((_, to)) => is_inside(to, now))
+  shared = leaving.count(link => arriving.has(link))
+  shared > leaving.size - shared and shared > arriving.size - shared
+}
+
+// Returns the old and the new path of each one.
+pub fn renamed_sections(files: Files) -> List<(Text, Text)> {
+  var pairs = List<(Text, Text)>()
+  for was in sections(files.old_leaves) {
+    for now in sections(files.new_leaves) {
+      if name(was) != name(now) and is_same_section(files, was, now) {
+        pairs.push((was.join(" > "), now.join(" > ")))
+      }
+    }
+  }
+
+  pairs
+}
+
+pub fn change(files: Files, from: Names, to: Names) -> Change {
+  splits = files.rows.any(row => row.0 == from and row.1 != to)
+  merges = files.rows.any(row => row.1 == to and row.0 != from)
+  if splits and merges { return :split_and_merge }
+  if splits { return :split }
+  if merges { return :merge }
+  if not is_same_section(files, parent(from), parent(to)) { return :move }
+  if name(from) == name(to) { :unchanged } else { :rename }
+}
+
+fn counted(count: Int, one: Str, many: Str) -> Text {
+  "{count} {if count == 1 { one } else { many }}"
+}
+
+// Returns each entry's words, and the change whose color it has.
+pub fn legend(files: Files) -> List<(Text, Change)> {
+  all = links(files)
+  changes = all.map(((from, to)) => change(files, from, to))
+  renames = changes.count(kind => kind is :rename) + renamed_sections(files).size
+  splits = files.old_leaves.count(leaf => all.count(link => link.0 == leaf) > 1)
+  merges = files.new_leaves.count(leaf => all.count(link => link.1 == leaf) > 1)
+  var listed: List<(Text, Change)> = [
+    ("{changes.count(kind => kind is :unchanged)} unchanged", :unchanged),
+    (counted(renames, "rename", "renames"), :rename),
+    (counted(changes.count(kind => kind is :move), "move", "moves"), :move),
+    (counted(splits, "split", "splits"), :split),
+    (counted(merges, "merge", "merges"), :merge),
+  ]
+  if changes.has(:split_and_merge) { listed.push(("split and merge", :split_and_merge)) }
+  listed
+}
+
+pub fn captions(files: Files) -> List<Text> {
+  dropped = files.old_leaves.count(leaf => files.rows.all(row => row.0 != leaf))
+  added = files.new_leaves.count(leaf => files.rows.all(row => row.1 != leaf))
+  [
+    "{counted(files.old_leaves.size, "category", "categories")}, {dropped} with no destination",
+    "{counted(files.new_leaves.size, "category", "categories")}, {added} new",
+  ]
+}
