@@ -1,5 +1,5 @@
 // A reorganization: the two trees, and the links between their leaves.
-import ./tree { Id, Tree }
+import ./tree { Id, Tree, root }
 
 // Joins a category of the old tree to one of the new tree.
 pub data Link { source: Id, target: Id }
@@ -25,6 +25,21 @@ pub type Plan {
   claim every target in 0..@sources.size {
     every source in @sources[target] { @links.has(Link { source, target }) }
   }
+  claim every source, targets in @targets {
+    targets.size == @links.count(link => link.source == source)
+  }
+  claim every target, sources in @sources {
+    sources.size == @links.count(link => link.target == target)
+  }
+  // Each link joins two leaves, and is listed once.
+  claim every link in @links {
+    link.source != root
+      and link.target != root
+      and @old_tree.is_leaf(link.source)
+      and @new_tree.is_leaf(link.target)
+  }
+  claim @links.all_distinct(link => link)
+  claim every targets in @targets { targets.all_distinct(target => target) }
 
 pub fn Plan.new(take old_tree: Tree, take new_tree: Tree) -> Plan {
   targets = List.filled(old_tree.size(), List<Id>())
@@ -34,8 +49,9 @@ pub fn Plan.new(take old_tree: Tree, take new_tree: Tree) -> Plan {
 
 // Adds a link, unless the plan has it already.
 pub fn Plan.add(edit self, link: Link) {
-  require link.source < @targets.size and link.target < @sources.size
+  require root < link.source < @targets.size and root < link.target < @sources.size
   require @old_tree.is_leaf(link.source) and @new_tree.is_leaf(link.target)
+  claim @links == if (old @links).has(link) { old @links } else { old @links + [link] }
 
   if @targets[link.source].has(link.target) { return }
   @links.push(link)

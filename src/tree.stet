@@ -18,6 +18,17 @@ pub type Tree {
   claim every id in 0..@children.size {
     every child in @children[id] { id < child < @parents.size and @parents[child] == id }
   }
+  // A section lists each child once, in the order that they were added.
+  claim every siblings in @children {
+    every j in 0..siblings.size {
+      every i in 0..j { siblings[i] < siblings[j] }
+    }
+  }
+  // A parent and a name find just the category that has them, so no two siblings share a name.
+  claim every id in 1..@parents.size { @by_name.get((@parents[id], @names[id])) == id }
+  claim every key, id in @by_name {
+    0 < id < @parents.size and @parents[id] == key.0 and @names[id] == key.1
+  }
 
 pub fn Tree.new() -> Tree { Tree {} }
 
@@ -26,11 +37,23 @@ pub fn Tree.size(self) -> Size { @names.size }
 // A leaf is one of the lowest categories, and any other is a section.
 pub fn Tree.is_leaf(self, id: Id) -> Bool { @children[id].is_empty() }
 
-pub fn Tree.child_named(self, parent: Id, name: Str) -> Id? { @by_name.get((parent, name)) }
+pub fn Tree.child_named(self, parent: Id, name: Str) -> Id? {
+  claim if result is some(id) {
+    root < id < @size() and @parents[id] == parent and @names[id] == name
+  }
+
+  claim every id in 1..@size() {
+    if @parents[id] == parent and @names[id] == name { result == id }
+  }
+
+  @by_name.get((parent, name))
+}
 
 // Returns the child of `parent` that has this name, and adds it first if there's none.
 pub fn Tree.find_or_add(edit self, parent: Id, name: Str) -> Id {
   require parent < @names.size
+  claim root < result < @size() and @parents[result] == parent and @names[result] == name
+  claim (old @parents).is_prefix_of(@parents) and (old @names).is_prefix_of(@names)
 
   if @child_named(parent, name) is some(child) { return child }
   id = @names.size
