@@ -18,6 +18,15 @@ pub fn compare(plan: Plan, steps: Steps) -> Comparison {
   // Each category has just its own children under it, unless it's collapsed and matches its twin.
   claim result.diagram.shows(plan, result.twins) and result.twins.is_sound(plan)
 
+  // Each visible leaf or collapsed section has one row, and each section's rows stay together.
+  claim if result.diagram.left.rows() returns rows {
+    result.diagram.left.has_rows(plan.old_tree, rows)
+  }
+
+  claim if result.diagram.right.rows() returns rows {
+    result.diagram.right.has_rows(plan.new_tree, rows)
+  }
+
   // Each old leaf that no link starts from has a row.
   claim if result.diagram.left.rows() returns rows {
     every id in 0..plan.old_tree.size() {
@@ -35,6 +44,7 @@ pub fn compare(plan: Plan, steps: Steps) -> Comparison {
   twins = if steps.collapse { find_twins(plan) } else { no_twins(plan) }
   start = Diagram(plan, twins)
   diagram = if steps.untangle { untangle(start) } else { copy start }
+  prove diagram.left.is_of(plan.old_tree) and diagram.right.is_of(plan.new_tree)
   prove every id in 0..plan.old_tree.size() {
     if plan.old_tree.is_leaf(id) and not plan.links.any(link => link.source == id) {
       if diagram.left.rows() returns rows { rows.has(id) }

@@ -68,6 +68,28 @@ test "each category's branch comes from its own parent" (seed: u32, steps: Steps
   }
 }
 
+fn Shape.contains(self, other: Shape) -> Bool { "{other.title} >".starts_with("{@title} >") }
+
+test "each leaf is in one row, and a section's rows stay together" (seed: u32, steps: Steps) {
+  for files in random_files(seed) {
+    svg = drawn(files.plan(), steps)
+    for (side, leaves) in [("old", files.old_leaves), ("new", files.new_leaves)] {
+      labels = shapes(svg, side)
+      rows = labels
+        .filter(label => labels.count(other => label.contains(other)) == 1)
+        .sorted_by(row => row.y())
+      expect Set.of(labels.map(label => label.title)).size == labels.size
+      for leaf in leaves {
+        expect rows.count(row => "{leaf.join(" > ")} >".starts_with("{row.title} >")) == 1
+      }
+
+      for label in labels {
+        expect rows.chunks_by(row => label.contains(row)).count(run => label.contains(run[0])) == 1
+      }
+    }
+  }
+}
+
 test "the leaves with no destination are all drawn, and marked" (seed: u32, steps: Steps) {
   plan = random_plan(seed)
   var expected = List<Text>()

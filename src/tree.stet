@@ -37,6 +37,14 @@ pub fn Tree.size(self) -> Size { @names.size }
 // A leaf is one of the lowest categories, and any other is a section.
 pub fn Tree.is_leaf(self, id: Id) -> Bool { @children[id].is_empty() }
 
+// Whether `id` is this section, or is anywhere below it.
+pub spec fn Tree.contains(self, section: Id, id: Id) -> Bool {
+  claim if result { section <= id }
+  decreases id
+
+  id == section or (root < id < @parents.size and @contains(section, @parents[id]))
+}
+
 pub fn Tree.child_named(self, parent: Id, name: Str) -> Id? {
   claim if result is some(id) {
     root < id < @size() and @parents[id] == parent and @names[id] == name
@@ -84,4 +92,30 @@ pub fn Tree.leaf_counts(self) -> List<Int> {
   var counts = @children.map(below => if below.is_empty() { 1 } else { 0 })
   for id in reverse 1..@size() { counts[@parents[id]] += counts[id] }
   counts
+}
+
+pub proof fn containing_is_transitive(tree: Tree, outer: Id, inner: Id, id: Id) {
+  require tree.contains(outer, inner), tree.contains(inner, id)
+  claim tree.contains(outer, id)
+  decreases id
+
+  if id != inner {
+    containing_is_transitive(tree, outer, inner, tree.parents[id])
+  }
+}
+
+// Of two sections that contain one category, one contains the other.
+pub proof fn sections_nest(tree: Tree, a: Id, b: Id, id: Id) {
+  require tree.contains(a, id), tree.contains(b, id)
+  claim tree.contains(a, b) or tree.contains(b, a)
+  decreases id
+
+  if id != a and id != b { sections_nest(tree, a, b, tree.parents[id]) }
+}
+
+pub proof fn siblings_share_nothing(tree: Tree, a: Id, b: Id, id: Id) {
+  require root < a < tree.size(), root < b < tree.size(), tree.parents[a] == tree.parents[b]
+  claim if tree.contains(a, id) and tree.contains(b, id) { a == b }
+
+  if tree.contains(a, id) and tree.contains(b, id) { sections_nest(tree, a, b, id) }
 }
