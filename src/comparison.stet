@@ -18,6 +18,9 @@ pub fn compare(plan: Plan, steps: Steps) -> Comparison {
   // Each category has just its own children under it, unless it's collapsed and matches its twin.
   claim result.diagram.shows(plan, result.twins) and result.twins.is_sound(plan)
 
+  // Every section that matches one in the other tree is collapsed, unless none may be.
+  claim if steps.collapse { result.twins.is_complete(plan) }
+
   // Each visible leaf or collapsed section has one row, and each section's rows stay together.
   claim if result.diagram.left.rows() returns rows {
     result.diagram.left.has_rows(plan.old_tree, rows)

@@ -1,4 +1,6 @@
 // Finds the parts of the trees that match one for one, which are the ones that may collapse.
+part proofs/twins
+
 import ./plan { Link, Plan }
 import ./tree { Id, root }
 
@@ -43,8 +45,57 @@ pub spec fn Twins.is_sound(self, plan: Plan) -> Bool {
     }
 }
 
+// Any two categories that match are twins.
+pub spec fn Twins.is_complete(self, plan: Plan) -> Bool { @is_complete_from(plan, 1) }
+
+pub spec fn Twins.is_complete_from(self, plan: Plan, first: Int) -> Bool {
+  every source in max(first, 1)..plan.old_tree.size() {
+    every target in 1..plan.new_tree.size() {
+      if matches(plan, source, target) {
+        @of_old.get(source) == some(some(target)) and @of_new.get(target) == some(some(source))
+      }
+    }
+  }
+}
+
+// Neither root has a twin, so the top-level categories are always shown.
+pub spec fn Twins.spares_roots(self) -> Bool {
+  (every source, twin in @of_old {
+    if twin is some(target) { source != root and target != root }
+  })
+    and every target, twin in @of_new {
+      if twin is some(source) { source != root and target != root }
+    }
+}
+
+// Both sides collapse alike: twins name each other, and their children are each other's twins.
+pub spec fn Twins.is_paired(self, plan: Plan) -> Bool {
+  @is_sound(plan)
+    and @spares_roots()
+    and (every source, twin in @of_old {
+      if twin is some(target) {
+        target < @of_new.size
+          and @of_new[target] == source
+          and every child in plan.old_tree.children[source] {
+            @of_old[child] is some(other) and plan.new_tree.parents.get(other) == target
+          }
+      }
+    })
+    and every target, twin in @of_new {
+      if twin is some(source) {
+        source < @of_old.size
+          and @of_old[source] == target
+          and every child in plan.new_tree.children[target] {
+            @of_new[child] is some(other) and plan.old_tree.parents.get(other) == source
+          }
+      }
+    }
+}
+
 // With these, nothing collapses.
 pub fn no_twins(plan: Plan) -> Twins {
+  claim result.is_paired(plan)
+
   Twins {
     of_old: List<Id?>.filled(plan.old_tree.size(), none),
     of_new: List<Id?>.filled(plan.new_tree.size(), none),
@@ -52,11 +103,14 @@ pub fn no_twins(plan: Plan) -> Twins {
 }
 
 pub fn find_twins(plan: Plan) -> Twins {
-  claim result.is_sound(plan)
+  claim result.is_sound(plan) and result.is_complete(plan)
+  claim result.is_paired(plan)
 
   // This reaches children before their parents.
   var twins = no_twins(plan)
   for source in reverse 1..plan.old_tree.size() {
+    invariant twins.is_sound(plan) and twins.spares_roots() and twins.is_complete_from(plan, source)
+
     twin = if plan.old_tree.is_leaf(source) {
       leaf_twin(plan, source)
     } else {
@@ -64,29 +118,44 @@ pub fn find_twins(plan: Plan) -> Twins {
     }
 
     if twin is some(target) {
+      prove every other in 0..plan.old_tree.size() {
+        if matches(plan, other, target) { other == source }
+      } by {
+        one_source_matches(plan, source, other, target)
+      }
+
       twins.of_old[source] = target
       twins.of_new[target] = source
     }
   }
 
+  proof complete_twins_are_paired(plan, twins)
   twins
 }
 
 fn leaf_twin(plan: Plan, source: Id) -> Id? {
   require source < plan.old_tree.size() and plan.old_tree.is_leaf(source)
-  claim if result is some(target) { matches(plan, source, target) }
+  claim if result is some(target) { target != root and matches(plan, source, target) }
+  claim every target in 1..plan.new_tree.size() {
+    if matches(plan, source, target) { result == target }
+  }
 
+  proof only_link(plan, source)
   [only] = plan.targets[source] else return none
   if plan.sources[only].size == 1 and plan.new_tree.is_leaf(only) { only } else { none }
 }
 
 // The only candidate is the section that the first child went to.
 fn section_twin(plan: Plan, twins: Twins, source: Id) -> Id? {
-  proved require twins.is_sound(plan)
-  claim if result is some(target) { matches(plan, source, target) }
+  proved require twins.is_sound(plan) and twins.is_complete_from(plan, source + 1)
+  claim if result is some(target) { target != root and matches(plan, source, target) }
+  claim every target in 1..plan.new_tree.size() {
+    if matches(plan, source, target) { result == target }
+  }
 
   old_tree = plan.old_tree
   new_tree = plan.new_tree
+  proof children_have_twins(plan, twins, source)
   candidate = new_tree.parents[try twins.of_old[old_tree.children[source][0]]]
   if candidate == root { return none }
 

@@ -1,0 +1,62 @@
+// Why a category has at most one match, and why the search finds it.
+part of twins
+
+proof fn one_source_matches(plan: Plan, source: Id, other: Id, target: Id) {
+  require matches(plan, source, target), matches(plan, other, target)
+  claim source == other
+  decreases plan.new_tree.size() - target
+
+  if plan.new_tree.children[target].first() is some(child) {
+    prove every a in plan.old_tree.children[source] {
+      every b in plan.old_tree.children[other] {
+        if matches(plan, a, child) and matches(plan, b, child) { a == b }
+      }
+    } by {
+      one_source_matches(plan, a, b, child)
+    }
+  }
+}
+
+proof fn only_link(plan: Plan, source: Id) {
+  require source < plan.old_tree.size(), plan.old_tree.is_leaf(source)
+  claim every target in 0..plan.new_tree.size() {
+    if matches(plan, source, target) {
+      plan.targets[source] == [target] and plan.sources[target].size == 1
+    }
+  }
+
+  prove every target in 0..plan.new_tree.size() {
+    if matches(plan, source, target) {
+      plan.targets[source] == [target] and plan.sources[target].size == 1
+    }
+  } by {
+    prove every other in plan.targets[source] { other == target }
+    prove plan.targets[source].size == 1
+    count_same(plan.links, link => link.source == source, link => link.target == target)
+  }
+}
+
+proof fn children_have_twins(plan: Plan, twins: Twins, source: Id) {
+  require twins.is_sound(plan), twins.is_complete_from(plan, source + 1)
+  claim every target in 0..plan.new_tree.size() {
+    if matches(plan, source, target) {
+      (every a in plan.old_tree.children[source] {
+        twins.of_old[a] is some(b)
+          and root < b < plan.new_tree.size()
+          and plan.new_tree.parents[b] == target
+          and same_name(plan, a, b)
+      })
+        and every b in plan.new_tree.children[target] {
+          twins.of_new[b] is some(a)
+            and root < a < plan.old_tree.size()
+            and plan.old_tree.parents[a] == source
+            and same_name(plan, a, b)
+        }
+    }
+  }
+}
+
+proof fn complete_twins_are_paired(plan: Plan, twins: Twins) {
+  require twins.is_sound(plan), twins.spares_roots(), twins.is_complete(plan)
+  claim twins.is_paired(plan)
+}
