@@ -1,6 +1,6 @@
 // Everything that the picture says about a plan. The spec's rules are claimed here.
 import ./crossings { crossing_pairs }
-import ./diagram { Diagram, dropped_leaves_have_rows }
+import ./diagram { Diagram, dropped_leaves_have_rows, reordering_keeps_the_links }
 import ./plan { Plan }
 import ./twins { Twins, find_twins, no_twins }
 import ./untangle { untangle }
@@ -30,6 +30,9 @@ pub fn compare(plan: Plan, steps: Steps) -> Comparison {
     result.diagram.right.has_rows(plan.new_tree, rows)
   }
 
+  // No link is lost, doubled or sent to the wrong category, and no line is made up.
+  claim result.diagram.carries(plan)
+
   // Each old leaf that no link starts from has a row.
   claim if result.diagram.left.rows() returns rows {
     every id in 0..plan.old_tree.size() {
@@ -47,6 +50,7 @@ pub fn compare(plan: Plan, steps: Steps) -> Comparison {
   twins = if steps.collapse { find_twins(plan) } else { no_twins(plan) }
   start = Diagram(plan, twins)
   diagram = if steps.untangle { untangle(start) } else { copy start }
+  proof reordering_keeps_the_links(plan, start, diagram)
   prove diagram.left.is_of(plan.old_tree) and diagram.right.is_of(plan.new_tree)
   prove every id in 0..plan.old_tree.size() {
     if plan.old_tree.is_leaf(id) and not plan.links.any(link => link.source == id) {

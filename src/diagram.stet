@@ -1,7 +1,9 @@
 // The two trees face to face, with a link for each line that's drawn between them.
+part proofs/diagram
+
 import ./crossings { Line, count_crossings, crossing_pairs }
 import ./plan { Link, Plan }
-import ./tree { Id, root }
+import ./tree { Id, Tree, containing_is_transitive, root, sections_nest }
 import ./twins { Twins, matches }
 import ./view { View }
 
@@ -11,18 +13,57 @@ pub data Diagram { left: View, right: View, links: List<Link> }
 pub fn Diagram.new(plan: Plan, twins: Twins) -> Diagram {
   claim result.shows(plan, twins)
   claim result.left.keeps_order_of(plan.old_tree) and result.right.keeps_order_of(plan.new_tree)
+  claim if twins.is_paired(plan) { result.carries(plan) }
 
   left = View(plan.old_tree, twins.of_old)
+  rows = left.rows()
+  prove left.is_of(plan.old_tree)
+  prove rows.all_distinct(id => id)
+  diagram = Diagram {
+    left,
+    right: View(plan.new_tree, twins.of_new),
+    links: links_from(plan, twins, rows),
+  }
+
+  proof if twins.is_paired(plan) { rows_carry_the_links(plan, twins, diagram, rows) }
+  diagram
+}
+
+fn links_from(plan: Plan, twins: Twins, rows: [Id]) -> List<Link> {
+  claim if rows.all_distinct(id => id) { lists_lines_from(plan, twins, rows, result) }
+
   var links = List<Link>()
-  for source in left.rows() {
+  for at, source in rows {
+    invariant if rows.all_distinct(id => id) { lists_lines_from(plan, twins, rows[..at], links) }
+
     if twins.of_old[source] is some(twin) {
       links.push(Link { source, target: twin })
     } else {
-      for target in plan.targets[source] { links.push(Link { source, target }) }
+      links.append(plan.targets[source].map(target => Link { source, target }))
     }
   }
 
-  Diagram { left, right: View(plan.new_tree, twins.of_new), links }
+  links
+}
+
+// A line stands for a link if each of its ends is the link's own, or a section around that.
+pub spec fn stands_for(plan: Plan, line: Link, link: Link) -> Bool {
+  plan.old_tree.contains(line.source, link.source)
+    and plan.new_tree.contains(line.target, link.target)
+}
+
+// Each of the plan's links is in exactly one line. Each line joins two rows and stands for a link,
+// which is the line itself unless it joins two matching sections.
+pub spec fn Diagram.carries(self, plan: Plan) -> Bool {
+  opaque
+
+  (every link in plan.links { @links.count(line => stands_for(plan, line, link)) == 1 })
+    and every line in @links {
+      @left.has_row(plan.old_tree, line.source)
+        and @right.has_row(plan.new_tree, line.target)
+        and (plan.links.has(line) or matches(plan, line.source, line.target))
+        and any link in plan.links { stands_for(plan, line, link) }
+    }
 }
 
 pub spec fn Diagram.shows(self, plan: Plan, twins: Twins) -> Bool {

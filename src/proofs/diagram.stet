@@ -1,0 +1,210 @@
+// Why each of a plan's links is in exactly one of its diagram's lines.
+part of diagram
+
+// A category's one line goes to its twin. If it has none, its lines are its links.
+spec fn is_line(plan: Plan, twins: Twins, line: Link) -> Bool {
+  line.source < twins.of_old.size
+    and if twins.of_old[line.source] is some(twin) {
+      line.target == twin
+    } else {
+      plan.links.has(line)
+    }
+}
+
+spec fn lists_lines_from(plan: Plan, twins: Twins, rows: [Id], lines: [Link]) -> Bool {
+  lines.all_distinct(line => line) and every line: Link {
+    lines.has(line) == (rows.has(line.source) and is_line(plan, twins, line))
+  }
+}
+
+proof fn rows_carry_the_links(plan: Plan, twins: Twins, diagram: Diagram, rows: [Id]) {
+  require twins.is_paired(plan), diagram.shows(plan, twins)
+  require every id: Id { rows.has(id) == diagram.left.has_row(plan.old_tree, id) }
+  require lists_lines_from(plan, twins, rows, diagram.links)
+  claim diagram.carries(plan)
+
+  prove every link in plan.links {
+    diagram.links.count(line => stands_for(plan, line, link)) == 1
+  } by {
+    own = line_of(plan, twins, diagram.left, link)
+    link_has_a_line(plan, twins, diagram, link)
+    prove diagram.links.has(own)
+    prove every line in diagram.links { stands_for(plan, line, link) == (line == own) } by {
+      if stands_for(plan, line, link) { link_has_one_line(plan, twins, diagram, link, line, own) }
+    }
+
+    count_same(diagram.links, line => stands_for(plan, line, link), line => line == own)
+    listed_once(diagram.links, own)
+  }
+
+  prove every line in diagram.links {
+    diagram.right.has_row(plan.new_tree, line.target)
+      and any link in plan.links { stands_for(plan, line, link) }
+  } by {
+    line_ends_at_a_row(plan, twins, diagram, line)
+    if twins.of_old[line.source] is not none { twins_hold_a_link(plan, twins, line) }
+  }
+}
+
+proof fn listed_once(lines: [Link], own: Link) {
+  require lines.all_distinct(line => line)
+  claim lines.count(line => line == own) == Int(lines.has(own))
+}
+
+// The nearest visible category at or above this one.
+spec fn shown_as(view: View, tree: Tree, id: Id) -> Id {
+  decreases id
+
+  if id == root or id >= tree.size() or view.is_visible(tree, id) { return id }
+  shown_as(view, tree, tree.parents[id])
+}
+
+proof fn is_shown_as_a_row(view: View, tree: Tree, id: Id) {
+  require view.branches.size == tree.size(), id < tree.size()
+  claim view.is_visible(tree, shown_as(view, tree, id))
+    and tree.contains(shown_as(view, tree, id), id)
+  claim shown_as(view, tree, id) == id
+    or (view.has_row(tree, shown_as(view, tree, id)) and not tree.is_leaf(shown_as(view, tree, id)))
+  decreases id
+
+  if not view.is_visible(tree, id) { is_shown_as_a_row(view, tree, tree.parents[id]) }
+}
+
+spec fn line_of(plan: Plan, twins: Twins, left: View, link: Link) -> Link {
+  source = shown_as(left, plan.old_tree, link.source)
+  Link {
+    source,
+    target: if twins.of_old.get(source) is some(some(twin)) { twin } else { link.target },
+  }
+}
+
+proof fn link_has_a_line(plan: Plan, twins: Twins, diagram: Diagram, link: Link) {
+  require twins.is_paired(plan), diagram.shows(plan, twins), plan.links.has(link)
+
+  spec line = line_of(plan, twins, diagram.left, link)
+  claim diagram.left.has_row(plan.old_tree, line.source) and is_line(plan, twins, line)
+  claim stands_for(plan, line, link)
+
+  is_shown_as_a_row(diagram.left, plan.old_tree, link.source)
+  if twins.of_old[line.source] is not none { twins_contain_twins(plan, twins, line, link.source) }
+}
+
+pub proof fn twins_contain_twins(plan: Plan, twins: Twins, pair: Link, id: Id) {
+  require twins.is_paired(plan),
+    pair.source < plan.old_tree.size(),
+    twins.of_old[pair.source] == pair.target
+  require plan.old_tree.contains(pair.source, id)
+  claim id < plan.old_tree.size()
+    and twins.of_old[id] is some(twin)
+    and plan.new_tree.contains(pair.target, twin)
+  decreases id
+
+  if id != pair.source {
+    twins_contain_twins(plan, twins, pair, plan.old_tree.parents[id])
+  }
+}
+
+proof fn link_has_one_line(
+  plan: Plan,
+  twins: Twins,
+  diagram: Diagram,
+  link: Link,
+  a: Link,
+  b: Link,
+) {
+  require plan.links.has(link), stands_for(plan, a, link), stands_for(plan, b, link)
+  require is_line(plan, twins, a), diagram.left.has_row(plan.old_tree, a.source)
+  require is_line(plan, twins, b), diagram.left.has_row(plan.old_tree, b.source)
+  claim a == b
+
+  sections_nest(plan.old_tree, a.source, b.source, link.source)
+  rows_hide_their_contents(diagram.left, plan.old_tree, a.source, b.source)
+  rows_hide_their_contents(diagram.left, plan.old_tree, b.source, a.source)
+  leaves_contain_nothing(plan.new_tree, a.target, link.target)
+  leaves_contain_nothing(plan.new_tree, b.target, link.target)
+}
+
+proof fn rows_hide_their_contents(view: View, tree: Tree, row: Id, id: Id) {
+  require view.has_row(tree, row), view.is_visible(tree, id)
+  claim if tree.contains(row, id) { row == id }
+  decreases id
+
+  if id != root { rows_hide_their_contents(view, tree, row, tree.parents[id]) }
+}
+
+proof fn leaves_contain_nothing(tree: Tree, leaf: Id, id: Id) {
+  claim if leaf < tree.size() and tree.is_leaf(leaf) and tree.contains(leaf, id) { leaf == id }
+  decreases id
+
+  if root < id < tree.size() { leaves_contain_nothing(tree, leaf, tree.parents[id]) }
+}
+
+proof fn line_ends_at_a_row(plan: Plan, twins: Twins, diagram: Diagram, line: Link) {
+  require twins.is_paired(plan), diagram.shows(plan, twins)
+  require is_line(plan, twins, line), diagram.left.has_row(plan.old_tree, line.source)
+  claim diagram.right.has_row(plan.new_tree, line.target)
+
+  prove root < line.target < plan.new_tree.size()
+
+  parent = plan.new_tree.parents[line.target]
+  prove twins.of_old[plan.old_tree.parents[line.source]] is none
+  prove if twins.of_new[line.target] is some(source) { source == line.source }
+  prove twins.of_new[parent] is none
+  untwinned_is_visible(plan, twins, diagram.right, parent)
+}
+
+proof fn untwinned_is_visible(plan: Plan, twins: Twins, right: View, id: Id) {
+  require twins.is_paired(plan), right.shows(plan.new_tree, twins.of_new)
+  require id < plan.new_tree.size(), twins.of_new[id] is none
+  claim right.is_visible(plan.new_tree, id)
+  decreases id
+
+  if id != root {
+    untwinned_is_visible(plan, twins, right, plan.new_tree.parents[id])
+  }
+}
+
+proof fn twins_hold_a_link(plan: Plan, twins: Twins, pair: Link) {
+  require twins.is_paired(plan),
+    pair.source < plan.old_tree.size(),
+    twins.of_old[pair.source] == pair.target
+  claim any link in plan.links { stands_for(plan, pair, link) }
+  decreases plan.old_tree.size() - pair.source
+
+  if plan.old_tree.children[pair.source].first() is some(source) {
+    if twins.of_old[source] is some(target) {
+      twins_hold_a_link(plan, twins, Link { source, target })
+      prove every link in plan.links {
+        if stands_for(plan, Link { source, target }, link) { stands_for(plan, pair, link) }
+      } by {
+        containing_is_transitive(plan.old_tree, pair.source, source, link.source)
+        containing_is_transitive(plan.new_tree, pair.target, target, link.target)
+      }
+    }
+  } else {
+    prove plan.links.has(pair) and stands_for(plan, pair, pair)
+  }
+}
+
+pub proof fn reordering_keeps_the_links(plan: Plan, start: Diagram, turned: Diagram) {
+  require start.carries(plan), turned.reorders(start)
+  claim turned.carries(plan)
+
+  prove every line in turned.links {
+    turned.left.has_row(plan.old_tree, line.source)
+      and turned.right.has_row(plan.new_tree, line.target)
+  } by {
+    reordering_hides_nothing(plan.old_tree, start.left, turned.left, line.source)
+    reordering_hides_nothing(plan.new_tree, start.right, turned.right, line.target)
+  }
+}
+
+proof fn reordering_hides_nothing(tree: Tree, start: View, turned: View, id: Id) {
+  require turned.reorders(start), start.is_visible(tree, id)
+  claim turned.is_visible(tree, id)
+  decreases id
+
+  if id != root {
+    reordering_hides_nothing(tree, start, turned, tree.parents[id])
+  }
+}
