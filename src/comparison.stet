@@ -31,7 +31,7 @@ pub fn compare(plan: Plan, steps: Steps) -> Comparison {
   }
 
   // No link is lost, doubled or sent to the wrong category, and no line is made up.
-  claim result.diagram.carries(plan)
+  claim result.diagram.is_of(plan) and result.diagram.carries(plan)
 
   // Each old leaf that no link starts from has a row.
   claim if result.diagram.left.rows() returns rows {
@@ -51,7 +51,7 @@ pub fn compare(plan: Plan, steps: Steps) -> Comparison {
   start = Diagram(plan, twins)
   diagram = if steps.untangle { untangle(start) } else { copy start }
   proof reordering_keeps_the_links(plan, start, diagram)
-  prove diagram.left.is_of(plan.old_tree) and diagram.right.is_of(plan.new_tree)
+  prove diagram.is_of(plan)
   prove every id in 0..plan.old_tree.size() {
     if plan.old_tree.is_leaf(id) and not plan.links.any(link => link.source == id) {
       if diagram.left.rows() returns rows { rows.has(id) }

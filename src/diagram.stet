@@ -70,6 +70,10 @@ pub spec fn Diagram.shows(self, plan: Plan, twins: Twins) -> Bool {
   @left.shows(plan.old_tree, twins.of_old) and @right.shows(plan.new_tree, twins.of_new)
 }
 
+pub spec fn Diagram.is_of(self, plan: Plan) -> Bool {
+  @left.is_of(plan.old_tree) and @right.is_of(plan.new_tree)
+}
+
 pub spec fn Diagram.reorders(self, other: Diagram) -> Bool {
   @left.reorders(other.left) and @right.reorders(other.right) and @links == other.links
 }

@@ -23,9 +23,25 @@ pub data Wing { labels: Map<Id, Label>, forks: Map<Id, Int>, width: Int }
 
 pub data Layout { left: Wing, right: Wing, height: Int }
 
+// Each of these rows has a label inside the height, and at least a row's height below those before.
+pub spec fn Wing.stacks(self, rows: [Id], height: Int) -> Bool {
+  every j, id in rows {
+    @labels.get(id) is some(label)
+      and row_height <= label.y <= height - row_height
+      and every i in 0..j {
+        @labels.get(rows[i]) is some(above) and above.y + row_height <= label.y
+      }
+  }
+}
+
 pub fn Layout.new(plan: Plan, diagram: Diagram) -> Layout {
+  proved require diagram.is_of(plan)
+  claim result.left.stacks(diagram.left.rows(), result.height)
+  claim result.right.stacks(diagram.right.rows(), result.height)
+
   (left_rows, right_rows) =
     align(stack(plan.old_tree, diagram.left), stack(plan.new_tree, diagram.right), diagram.lines())
+  prove left_rows.leaves(row_height) and right_rows.leaves(row_height)
   left = make_labels(plan.old_tree, diagram.left, "no destination", id => plan.is_dropped(id))
   right = make_labels(plan.new_tree, diagram.right, "new", id => plan.is_added(id))
   Layout {
@@ -37,9 +53,16 @@ pub fn Layout.new(plan: Plan, diagram: Diagram) -> Layout {
 
 // Puts a side's rows as close together as they may be.
 fn stack(tree: Tree, view: View) -> Spacing {
+  claim result.rows.size == view.rows().size and result.leaves(row_height)
+
   ids = view.rows()
   var rows = List<Int>(), y = 0
   for at, id in ids {
+    invariant rows.size == at and y >= 0
+    invariant every j, row in rows {
+      row_height <= row <= y and every i in 0..j { rows[i] + row_height <= row }
+    }
+
     if at > 0 and tree.parents[id] != tree.parents[ids[at - 1]] { y += section_gap }
     y += row_height
     rows.push(y)
@@ -79,6 +102,8 @@ fn make_labels(
 
 // Open sections go in a column for each depth, and the rows line up along the inner edge.
 fn Wing.new(take labels: Map<Id, Label>, view: View, spacing: Spacing) -> Wing {
+  claim if view.rows().all_distinct(id => id) { are_spaced(result.labels, view.rows(), spacing) }
+
   var forks = Map<Id, Int>(), width = 0, fork = 0, sections: List<Id> = [root]
   while not sections.is_empty() {
     var below = List<Id>(), widest = 0
@@ -98,16 +123,27 @@ fn Wing.new(take labels: Map<Id, Label>, view: View, spacing: Spacing) -> Wing {
     (sections, fork) = (below, fork + widest + 2 * twig)
   }
 
-  for row, id in view.rows() {
+  rows = view.rows()
+  for row, id in rows {
+    invariant if rows.all_distinct(each => each) { are_spaced(labels, rows[..row], spacing) }
+
     edit label = labels[id]
     (label.x, label.y) = (width - label.width, spacing.rows[row])
   }
 
   for _, id in reverse view.visible() {
+    invariant if rows.all_distinct(each => each) { are_spaced(labels, rows, spacing) }
+
     branches = view.branches[id]
     if branches.is_empty() { continue }
     labels[id].y = (labels[branches[0]].y + labels[branches[branches.size - 1]].y) / 2
   }
 
   Wing { labels, forks, width }
+}
+
+spec fn are_spaced(labels: Map<Id, Label>, rows: [Id], spacing: Spacing) -> Bool {
+  every row, id in rows {
+    labels.get(id) is some(label) and spacing.rows.get(row) == label.y
+  }
 }

@@ -32,6 +32,8 @@ fn Half.x(self, distance: Int) -> Int { @origin + @direction * distance }
 fn Half.edge(self) -> Int { @x(@wing.width + inset) }
 
 pub fn draw(plan: Plan, comparison: Comparison) -> Text {
+  proved require comparison.diagram.is_of(plan)
+
   layout = Layout(plan, comparison.diagram)
   counterparts = Counterparts(plan)
   renamed = counterparts.renamed_sections(plan)
