@@ -1,6 +1,8 @@
 // Works out what each link means: a rename, a move, a split or a merge.
+part proofs/changes
+
 import ./plan { Link, Plan }
-import ./tree { Id, Tree, root }
+import ./tree { Id, Tree, contents_are_deeper, leaves_contain_nothing, root, sections_nest }
 
 pub type Change = unchanged | rename | move | split | merge | split_and_merge
 
@@ -10,51 +12,213 @@ pub type Counterparts { of_old: Map<Id, Id> }
 
 // Two sections are counterparts if their parents are, and they have the same name. Failing that,
 // they are if they share most of their links, and neither has a namesake to be paired with.
-pub fn Counterparts.new(plan: Plan) -> Counterparts {
-  old_tree = plan.old_tree
-  new_tree = plan.new_tree
-  heirs = find_heirs(plan)
+pub spec fn is_same_section(plan: Plan, source: Id, target: Id) -> Bool {
+  decreases source
 
-  var of_old = Map.of_pairs([(root, root)])
-  for id in 1..old_tree.size() {
-    if old_tree.is_leaf(id) { continue }
-    old_parent = old_tree.parents[id]
-    new_parent = of_old.get(old_parent) else continue
-    if section_named(new_tree, new_parent, old_tree.names[id]) is some(namesake) {
-      of_old[id] = namesake
-    } else if heirs.get(id) is some(heir)
-        and new_tree.parents[heir] == new_parent
-        and section_named(old_tree, old_parent, new_tree.names[heir]) is none {
-      of_old[id] = heir
+  if source == root or target == root { return source == target }
+  if not (plan.old_tree.is_section(source) and plan.new_tree.is_section(target)) { return false }
+  (old_parent, old_name) = (plan.old_tree.parents[source], plan.old_tree.names[source])
+  (new_parent, new_name) = (plan.new_tree.parents[target], plan.new_tree.names[target])
+  is_same_section(plan, old_parent, new_parent)
+    and (old_name == new_name
+      or (share_most_links(plan, source, target)
+        and not has_section_named(plan.new_tree, new_parent, old_name)
+        and not has_section_named(plan.old_tree, old_parent, new_name)))
+}
+
+spec fn has_section_named(tree: Tree, parent: Id, name: Str) -> Bool {
+  any id in 1..tree.size() {
+    tree.parents[id] == parent and tree.names[id] == name and not tree.is_leaf(id)
+  }
+}
+
+spec fn share_most_links(plan: Plan, source: Id, target: Id) -> Bool {
+  shared = links_between(plan, plan.links, source, target)
+  2 * shared > links_leaving(plan, plan.links, source)
+    and 2 * shared > links_arriving(plan, plan.links, target)
+}
+
+spec fn links_leaving(plan: Plan, links: [Link], source: Id) -> Int {
+  links.count(link => plan.old_tree.contains(source, link.source))
+}
+
+spec fn links_arriving(plan: Plan, links: [Link], target: Id) -> Int {
+  links.count(link => plan.new_tree.contains(target, link.target))
+}
+
+spec fn links_between(plan: Plan, links: [Link], source: Id, target: Id) -> Int {
+  links.count(
+    link => plan.old_tree.contains(source, link.source)
+      and plan.new_tree.contains(target, link.target)
+  )
+}
+
+pub spec fn Counterparts.are_of(self, plan: Plan) -> Bool {
+  every source: Id {
+    every target: Id {
+      (@of_old.get(source) == target) == is_same_section(plan, source, target)
     }
+  }
+}
+
+pub fn Counterparts.new(plan: Plan) -> Counterparts {
+  claim result.are_of(plan)
+
+  heirs = find_heirs(plan)
+  var of_old = Map.of_pairs([(root, root)])
+  for id in 1..plan.old_tree.size() {
+    invariant every source: Id {
+      every target: Id {
+        (of_old.get(source) == target) == (source < id and is_same_section(plan, source, target))
+      }
+    }
+
+    if plan.old_tree.is_leaf(id) { continue }
+    new_parent = of_old.get(plan.old_tree.parents[id]) else continue
+    if counterpart(plan, id, new_parent, heirs) is some(target) { of_old[id] = target }
   }
 
   Counterparts { of_old }
 }
 
+// Looks for a section's counterpart among the children of its parent's.
+fn counterpart(plan: Plan, source: Id, new_parent: Id, heirs: Map<Id, Id>) -> Id? {
+  proved require plan.old_tree.is_section(source) and are_heirs(plan, heirs)
+  proved require every target: Id {
+    is_same_section(plan, plan.old_tree.parents[source], target) == (target == new_parent)
+  }
+
+  claim every target: Id { (result == target) == is_same_section(plan, source, target) }
+
+  old_tree = plan.old_tree
+  new_tree = plan.new_tree
+  proof same_sections_are_level(plan, old_tree.parents[source], new_parent)
+  if section_named(new_tree, new_parent, old_tree.names[source]) is some(namesake) {
+    return namesake
+  }
+
+  heir = try heirs.get(source)
+  if new_tree.parents[heir] != new_parent { return none }
+  if section_named(old_tree, old_tree.parents[source], new_tree.names[heir]) is none {
+    heir
+  } else {
+    none
+  }
+}
+
 fn section_named(tree: Tree, parent: Id, name: Str) -> Id? {
+  claim (result is not none) == has_section_named(tree, parent, name)
+  claim every id: Id {
+    (result == id)
+      == (tree.is_section(id) and tree.parents[id] == parent and tree.names[id] == name)
+  }
+
   id = try tree.child_named(parent, name)
   if tree.is_leaf(id) { none } else { id }
 }
 
-// Pairs each old section with the new one at its depth that shares over half of the links of each.
-fn find_heirs(plan: Plan) -> Map<Id, Id> {
-  var leaving = List.filled(plan.old_tree.size(), 0)
-  var arriving = List.filled(plan.new_tree.size(), 0)
-  var shared = Map<(Id, Id), Int>()
-  for link in plan.links {
-    old_sections = plan.old_tree.lineage(plan.old_tree.parents[link.source])
-    new_sections = plan.new_tree.lineage(plan.new_tree.parents[link.target])
-    for section in new_sections { arriving[section] += 1 }
-    for depth, section in old_sections {
-      leaving[section] += 1
-      if new_sections.get(depth) is some(across) { shared.increment((section, across)) }
-    }
+// How many links leave each old section, arrive in each new one, and join each two at one depth.
+type Traffic { leaving: List<Int>, arriving: List<Int>, shared: Map<(Id, Id), Int> }
+
+fn count_traffic(plan: Plan) -> Traffic {
+  claim result.counts(plan, plan.links)
+
+  var traffic = Traffic {
+    leaving: List.filled(plan.old_tree.size(), 0),
+    arriving: List.filled(plan.new_tree.size(), 0),
+    shared: Map(),
   }
 
+  for at, link in plan.links {
+    invariant traffic.counts(plan, plan.links[..at])
+
+    traffic.add(plan, link, proof_only(plan.links[..at]))
+    prove plan.links[..at + 1] == plan.links[..at] + [link]
+  }
+
+  traffic
+}
+
+fn Traffic.add(edit self, plan: Plan, link: Link, done: ProofOnly<[Link]>) {
+  proved require plan.links.has(link) and @counts(plan, done)
+  claim @counts(plan, done + [link])
+
+  old_sections = plan.old_tree.lineage(plan.old_tree.parents[link.source])
+  new_sections = plan.new_tree.lineage(plan.new_tree.parents[link.target])
+  prove old_sections.all_distinct(id => id) and new_sections.all_distinct(id => id)
+  add_one(edit @leaving, old_sections)
+  add_one(edit @arriving, new_sections)
+  add_one_to_pairs(edit @shared, old_sections, new_sections)
+  prove every source in 1..plan.old_tree.size() {
+    old_sections.has(source)
+      == (plan.old_tree.is_section(source) and plan.old_tree.contains(source, link.source))
+  } by {
+    leaves_contain_nothing(plan.old_tree, source, plan.old_tree.parents[link.source])
+  }
+
+  prove every target in 1..plan.new_tree.size() {
+    new_sections.has(target)
+      == (plan.new_tree.is_section(target) and plan.new_tree.contains(target, link.target))
+  } by {
+    leaves_contain_nothing(plan.new_tree, target, plan.new_tree.parents[link.target])
+  }
+
+  prove every source: Id {
+    every target: Id {
+      are_level(old_sections, new_sections, old_sections.size, source, target)
+        == (are_level_sections(plan, source, target)
+          and old_sections.has(source)
+          and new_sections.has(target))
+    }
+  }
+}
+
+fn add_one(edit counts: List<Int>, ids: [Id]) {
+  proved require ids.all_distinct(id => id)
+  claim counts.size == (old counts).size
+    and every id, count in counts { count == (old counts)[id] + Int(ids.has(id)) }
+
+  for at, id in ids {
+    invariant counts.size == (old counts).size
+      and every each, count in counts { count == (old counts)[each] + Int(ids[..at].has(each)) }
+
+    counts[id] += 1
+  }
+}
+
+fn add_one_to_pairs(edit counts: Map<(Id, Id), Int>, sources: [Id], targets: [Id]) {
+  proved require sources.all_distinct(id => id)
+  claim pairs_are_added(old counts, counts, sources, targets, sources.size)
+
+  for at, source in sources {
+    invariant pairs_are_added(old counts, counts, sources, targets, at)
+
+    if targets.get(at) is some(target) { counts.get_or_insert((source, target), 0) += 1 }
+  }
+}
+
+// Pairs each old section with the new one at its depth that shares over half of the links of each.
+fn find_heirs(plan: Plan) -> Map<Id, Id> {
+  claim are_heirs(plan, result)
+
+  traffic = count_traffic(plan)
   var heirs = Map<Id, Id>()
-  for (source, target), count in shared {
-    if 2 * count > max(leaving[source], arriving[target]) { heirs[source] = target }
+  for (source, target), count in traffic.shared {
+    invariant every a: Id {
+      every b: Id {
+        (heirs.get(a) == b) == (not _rest.has((a, b)) and is_heir(plan, a, b))
+      }
+    }
+
+    prove (2 * count > max(traffic.leaving[source], traffic.arriving[target]))
+      == is_heir(plan, source, target)
+    prove every other: Id {
+      if is_heir(plan, source, target) and is_heir(plan, source, other) { other == target }
+    } by {
+      one_heir(plan, source, target, other)
+    }
+
+    if 2 * count > max(traffic.leaving[source], traffic.arriving[target]) { heirs[source] = target }
   }
 
   heirs

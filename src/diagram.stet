@@ -3,7 +3,7 @@ part proofs/diagram
 
 import ./crossings { Line, count_crossings, crossing_pairs }
 import ./plan { Link, Plan }
-import ./tree { Id, Tree, containing_is_transitive, root, sections_nest }
+import ./tree { Id, Tree, containing_is_transitive, leaves_contain_nothing, root, sections_nest }
 import ./twins { Twins, matches }
 import ./view { View }
 

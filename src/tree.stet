@@ -45,6 +45,16 @@ pub spec fn Tree.contains(self, section: Id, id: Id) -> Bool {
   id == section or (root < id < @parents.size and @contains(section, @parents[id]))
 }
 
+// A top-level category's is 1.
+pub spec fn Tree.depth(self, id: Id) -> Int {
+  claim result >= 0
+  decreases id
+
+  if root < id < @parents.size { 1 + @depth(@parents[id]) } else { 0 }
+}
+
+pub spec fn Tree.is_section(self, id: Id) -> Bool { root < id < @size() and not @is_leaf(id) }
+
 pub fn Tree.child_named(self, parent: Id, name: Str) -> Id? {
   claim if result is some(id) {
     root < id < @size() and @parents[id] == parent and @names[id] == name
@@ -75,8 +85,20 @@ pub fn Tree.find_or_add(edit self, parent: Id, name: Str) -> Id {
 
 // Returns the sections above a category, from the top-level one down, and then the category.
 pub fn Tree.lineage(self, id: Id) -> List<Id> {
+  claim every at, section in result { root < section < @size() and @depth(section) == at + 1 }
+  claim every section in 1..@size() { result.has(section) == @contains(section, id) }
+
   var ids = List<Id>(), at = id
   while at != root {
+    invariant @depth(at) + ids.size == @depth(id)
+    invariant every step, section in ids {
+      root < section < @size() and @depth(section) + step == @depth(id)
+    }
+
+    invariant every section in 1..@size() {
+      @contains(section, id) == (ids.has(section) or @contains(section, at))
+    }
+
     ids.push(at)
     at = @parents[at]
   }
@@ -118,4 +140,19 @@ pub proof fn siblings_share_nothing(tree: Tree, a: Id, b: Id, id: Id) {
   claim if tree.contains(a, id) and tree.contains(b, id) { a == b }
 
   if tree.contains(a, id) and tree.contains(b, id) { sections_nest(tree, a, b, id) }
+}
+
+pub proof fn contents_are_deeper(tree: Tree, section: Id, id: Id) {
+  require tree.contains(section, id)
+  claim section == id or tree.depth(section) < tree.depth(id)
+  decreases id
+
+  if id != section { contents_are_deeper(tree, section, tree.parents[id]) }
+}
+
+pub proof fn leaves_contain_nothing(tree: Tree, leaf: Id, id: Id) {
+  claim if leaf < tree.size() and tree.is_leaf(leaf) and tree.contains(leaf, id) { leaf == id }
+  decreases id
+
+  if root < id < tree.size() { leaves_contain_nothing(tree, leaf, tree.parents[id]) }
 }

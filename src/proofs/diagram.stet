@@ -132,13 +132,6 @@ proof fn rows_hide_their_contents(view: View, tree: Tree, row: Id, id: Id) {
   if id != root { rows_hide_their_contents(view, tree, row, tree.parents[id]) }
 }
 
-proof fn leaves_contain_nothing(tree: Tree, leaf: Id, id: Id) {
-  claim if leaf < tree.size() and tree.is_leaf(leaf) and tree.contains(leaf, id) { leaf == id }
-  decreases id
-
-  if root < id < tree.size() { leaves_contain_nothing(tree, leaf, tree.parents[id]) }
-}
-
 proof fn line_ends_at_a_row(plan: Plan, twins: Twins, diagram: Diagram, line: Link) {
   require twins.is_paired(plan), diagram.shows(plan, twins)
   require is_line(plan, twins, line), diagram.left.has_row(plan.old_tree, line.source)
