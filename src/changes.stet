@@ -1,8 +1,13 @@
 // Works out what each link means: a rename, a move, a split or a merge.
 part proofs/changes
 
+import ./diagram { stands_for }
 import ./plan { Link, Plan }
-import ./tree { Id, Tree, contents_are_deeper, leaves_contain_nothing, root, sections_nest }
+import ./twins { matches }
+import ./tree {
+  Id, Tree, containing_is_transitive, contents_are_deeper, leaves_contain_nothing, root,
+  sections_nest,
+}
 
 pub type Change = unchanged | rename | move | split | merge | split_and_merge
 
@@ -224,8 +229,46 @@ fn find_heirs(plan: Plan) -> Map<Id, Id> {
   heirs
 }
 
+// What happened to a link, or to two matching sections. A split or a merge comes before all else.
+pub spec fn what_happened(plan: Plan, link: Link) -> Change {
+  splits = any other in plan.links { other.source == link.source and other.target != link.target }
+  merges = any other in plan.links { other.target == link.target and other.source != link.source }
+  if splits {
+    return if merges { :split_and_merge } else { :split }
+  }
+
+  if merges { return :merge }
+  if not stays_in_place(plan, link) { return :move }
+  if keeps_name(plan, link) { :unchanged } else { :rename }
+}
+
+spec fn stays_in_place(plan: Plan, link: Link) -> Bool {
+  if plan.old_tree.is_section(link.source) {
+    return is_same_section(plan, link.source, link.target)
+  }
+
+  link.source < plan.old_tree.size()
+    and link.target < plan.new_tree.size()
+    and is_same_section(
+      plan,
+      plan.old_tree.parents[link.source],
+      plan.new_tree.parents[link.target],
+    )
+}
+
+pub spec fn keeps_name(plan: Plan, link: Link) -> Bool {
+  plan.old_tree.names.get(link.source) == plan.new_tree.names.get(link.target)
+}
+
 // Says what happened between an old category and a new one, which may be two whole sections.
 pub fn Counterparts.change(self, plan: Plan, link: Link) -> Change {
+  proved require @are_of(plan)
+  proved require link.source != root
+    and (plan.links.has(link) or matches(plan, link.source, link.target))
+  claim result == what_happened(plan, link)
+
+  proof fans_are_counted(plan, link)
+
   // Contents that go from a section to its sibling have moved, even if they all go together.
   same_place = if plan.old_tree.is_leaf(link.source) {
     @of_old.get(plan.old_tree.parents[link.source]) == plan.new_tree.parents[link.target]
@@ -250,9 +293,62 @@ table classify(splits: Bool, merges: Bool, same_place: Bool, same_name: Bool) ->
   false | false | true  | true  => :unchanged
 }
 
+pub spec fn is_renamed_section(plan: Plan, pair: Link) -> Bool {
+  is_same_section(plan, pair.source, pair.target) and not keeps_name(plan, pair)
+}
+
 // Lists the sections that stayed in their place under a new name.
 pub fn Counterparts.renamed_sections(self, plan: Plan) -> List<Link> {
+  proved require @are_of(plan)
+  claim result.all_distinct(pair => pair.source)
+  claim every pair: Link { result.has(pair) == is_renamed_section(plan, pair) }
+
   @of_old
     .map((source, target) => Link { source, target })
     .filter(pair => plan.old_tree.names[pair.source] != plan.new_tree.names[pair.target])
+}
+
+spec fn keeps_path(plan: Plan, link: Link) -> Bool {
+  decreases link.source
+
+  if link.source >= plan.old_tree.size() or link.target >= plan.new_tree.size() { return false }
+  if link.source == root or link.target == root { return link.source == link.target }
+  keeps_name(plan, link) and keeps_path(plan, parents_of(plan, link))
+}
+
+spec fn parents_of(plan: Plan, link: Link) -> Link {
+  Link {
+    source: plan.old_tree.parents.get(link.source) else root,
+    target: plan.new_tree.parents.get(link.target) else root,
+  }
+}
+
+// A merchandiser is never sent after a move or a rename of a category whose path is the same.
+pub proof fn a_kept_path_is_no_move(plan: Plan, link: Link) {
+  require plan.links.has(link), keeps_path(plan, link)
+  claim what_happened(plan, link) is not :move | :rename
+
+  kept_sections_are_the_same(plan, parents_of(plan, link))
+}
+
+// A gray line hides no change of path, except a section's rename, which is blue.
+pub proof fn unchanged_keeps_its_path(plan: Plan, link: Link) {
+  require plan.links.has(link), what_happened(plan, link) is :unchanged
+  claim keeps_path(plan, link) or any pair: Link {
+    is_renamed_section(plan, pair) and stands_for(plan, pair, link)
+  }
+
+  same_sections_keep_their_path(plan, parents_of(plan, link), link)
+}
+
+// A collapsed section's line hides no change. If it's a move, so is each link in it, and otherwise
+// each of those is unchanged.
+pub proof fn collapsing_hides_no_change(plan: Plan, line: Link, link: Link) {
+  require plan.old_tree.is_section(line.source), matches(plan, line.source, line.target)
+  require plan.links.has(link), stands_for(plan, line, link)
+  claim what_happened(plan, line) is :unchanged | :rename | :move
+  claim what_happened(plan, link)
+    == if what_happened(plan, line) is :move { Change.move } else { Change.unchanged }
+
+  contents_follow_their_section(plan, line, link.source)
 }

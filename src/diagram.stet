@@ -59,7 +59,8 @@ pub spec fn Diagram.carries(self, plan: Plan) -> Bool {
 
   (every link in plan.links { @links.count(line => stands_for(plan, line, link)) == 1 })
     and every line in @links {
-      @left.has_row(plan.old_tree, line.source)
+      line.source != root
+        and @left.has_row(plan.old_tree, line.source)
         and @right.has_row(plan.new_tree, line.target)
         and (plan.links.has(line) or matches(plan, line.source, line.target))
         and any link in plan.links { stands_for(plan, line, link) }

@@ -7,6 +7,8 @@ pub data Entry { change: Change, text: Text }
 
 // A split or a merge counts once, however many links it has. Renames include those of sections.
 pub fn entries(plan: Plan, counterparts: Counterparts) -> List<Entry> {
+  proved require counterparts.are_of(plan)
+
   changes = plan.links.map(link => counterparts.change(plan, link))
   unchanged = changes.count(change => change is :unchanged)
   renames = changes.count(change => change is :rename) + counterparts.renamed_sections(plan).size

@@ -32,7 +32,7 @@ fn Half.x(self, distance: Int) -> Int { @origin + @direction * distance }
 fn Half.edge(self) -> Int { @x(@wing.width + inset) }
 
 pub fn draw(plan: Plan, comparison: Comparison) -> Text {
-  proved require comparison.diagram.is_of(plan)
+  proved require comparison.diagram.is_of(plan) and comparison.diagram.carries(plan)
 
   layout = Layout(plan, comparison.diagram)
   counterparts = Counterparts(plan)

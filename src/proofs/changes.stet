@@ -97,3 +97,86 @@ proof fn one_heir(plan: Plan, source: Id, a: Id, b: Id) {
       <= links_leaving(plan, plan.links, source)
   }
 }
+
+proof fn fans_are_counted(plan: Plan, link: Link) {
+  require plan.links.has(link) or matches(plan, link.source, link.target)
+  claim (plan.targets[link.source].size > 1)
+    == any other in plan.links { other.source == link.source and other.target != link.target }
+  claim (plan.sources[link.target].size > 1)
+    == any other in plan.links { other.target == link.target and other.source != link.source }
+}
+
+proof fn kept_sections_are_the_same(plan: Plan, pair: Link) {
+  require keeps_path(plan, pair),
+    not plan.old_tree.is_leaf(pair.source),
+    not plan.new_tree.is_leaf(pair.target)
+  claim is_same_section(plan, pair.source, pair.target)
+  decreases pair.source
+
+  if pair.source != root { kept_sections_are_the_same(plan, parents_of(plan, pair)) }
+}
+
+proof fn same_sections_keep_their_path(plan: Plan, pair: Link, link: Link) {
+  require is_same_section(plan, pair.source, pair.target), stands_for(plan, pair, link)
+  claim keeps_path(plan, pair) or any above: Link {
+    is_renamed_section(plan, above) and stands_for(plan, above, link)
+  }
+
+  decreases pair.source
+
+  if pair.source != root and not is_renamed_section(plan, pair) {
+    parents = parents_of(plan, pair)
+    containing_is_transitive(plan.old_tree, parents.source, pair.source, link.source)
+    containing_is_transitive(plan.new_tree, parents.target, pair.target, link.target)
+    same_sections_keep_their_path(plan, parents, link)
+  }
+}
+
+spec fn follows(plan: Plan, line: Link, pair: Link) -> Bool {
+  matches(plan, pair.source, pair.target)
+    and pair.target != root
+    and keeps_name(plan, pair)
+    and stays_in_place(plan, pair) == stays_in_place(plan, line)
+}
+
+proof fn contents_follow_their_section(plan: Plan, line: Link, source: Id) {
+  require plan.old_tree.is_section(line.source), matches(plan, line.source, line.target)
+  require plan.old_tree.contains(line.source, source), source != line.source
+  claim any target in 0..plan.new_tree.size() { follows(plan, line, Link { source, target }) }
+  decreases source
+
+  parent = plan.old_tree.parents[source]
+  if parent == line.source {
+    children_follow_their_section(plan, line, line, source)
+  } else {
+    contents_follow_their_section(plan, line, parent)
+    prove every above in 0..plan.new_tree.size() {
+      if follows(plan, line, Link { source: parent, target: above }) {
+        any target in 0..plan.new_tree.size() { follows(plan, line, Link { source, target }) }
+      }
+    } by {
+      children_follow_their_section(plan, line, Link { source: parent, target: above }, source)
+    }
+  }
+}
+
+proof fn children_follow_their_section(plan: Plan, line: Link, above: Link, source: Id) {
+  require plan.old_tree.is_section(above.source), matches(plan, above.source, above.target)
+  require plan.old_tree.children[above.source].has(source),
+    stays_in_place(plan, above) == stays_in_place(plan, line)
+  claim any target in plan.new_tree.children[above.target] {
+    follows(plan, line, Link { source, target })
+  }
+
+  prove every target in plan.new_tree.children[above.target] {
+    if keeps_name(plan, Link { source, target }) and matches(plan, source, target) {
+      follows(plan, line, Link { source, target })
+    }
+  } by {
+    prove plan.old_tree.is_leaf(source) == plan.new_tree.is_leaf(target)
+    prove plan.old_tree.parents[source] == above.source
+      and plan.new_tree.parents[target] == above.target
+    prove stays_in_place(plan, Link { source, target })
+      == is_same_section(plan, above.source, above.target)
+  }
+}
