@@ -231,6 +231,8 @@ fn find_heirs(plan: Plan) -> Map<Id, Id> {
 
 // What happened to a link, or to two matching sections. A split or a merge comes before all else.
 pub spec fn what_happened(plan: Plan, link: Link) -> Change {
+  opaque
+
   splits = any other in plan.links { other.source == link.source and other.target != link.target }
   merges = any other in plan.links { other.target == link.target and other.source != link.source }
   if splits {
@@ -294,6 +296,8 @@ table classify(splits: Bool, merges: Bool, same_place: Bool, same_name: Bool) ->
 }
 
 pub spec fn is_renamed_section(plan: Plan, pair: Link) -> Bool {
+  opaque
+
   is_same_section(plan, pair.source, pair.target) and not keeps_name(plan, pair)
 }
 

@@ -83,6 +83,11 @@ test "each leaf is in one row, and a section's rows stay together" (seed: u32, s
         expect rows.count(row => "{leaf.join(" > ")} >".starts_with("{row.title} >")) == 1
       }
 
+      for row in rows {
+        inside = leaves.count(leaf => leaf.join(" > ").starts_with("{row.title} >"))
+        expect row.source.contains(">{inside} inside<") == (inside > 0)
+      }
+
       for label in labels {
         expect rows.chunks_by(row => label.contains(row)).count(run => label.contains(run[0])) == 1
       }
