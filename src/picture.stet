@@ -2,10 +2,12 @@
 import markup
 import ./changes { Change, Counterparts }
 import ./comparison { Comparison }
+import ./crossings { crossing_pairs }
+import ./curves { Curve, are_curves_of, crossing_curves, curves_cross_as_lines_do, find_curves }
 import ./layout { Label, Layout, Wing, note_gap, padding }
 import ./legend
 import ./palette { Color, color_of }
-import ./plan { Link, Plan }
+import ./plan { Plan }
 import ./tree { Id, Tree, root }
 import ./typeface { family, font_size, text_width }
 
@@ -33,6 +35,9 @@ fn Half.edge(self) -> Int { @x(@wing.width + inset) }
 
 pub fn draw(plan: Plan, comparison: Comparison) -> Text {
   proved require comparison.diagram.is_of(plan) and comparison.diagram.carries(plan)
+  proved require if comparison.diagram.lines() returns lines {
+    comparison.crossings == crossing_pairs(lines)
+  }
 
   layout = Layout(plan, comparison.diagram)
   counterparts = Counterparts(plan)
@@ -62,11 +67,10 @@ pub fn draw(plan: Plan, comparison: Comparison) -> Text {
     unlinked: :plain,
   }
 
-  // The unchanged links go underneath.
-  links = comparison.diagram.links
-    .map(link => (counterparts.change(plan, link), link))
-    .sorted_by(((change, _)) => change != :unchanged)
-    .map(((change, link)) => draw_link(left, right, link, change))
+  curves = find_curves(plan, comparison.diagram, layout, counterparts)
+  proof curves_cross_as_lines_do(plan, comparison.diagram, layout, curves)
+  links =
+    draw_links(left, right, curves, proof_only(plan), proof_only(comparison), proof_only(layout))
 
   svg: Html = """
     <svg xmlns="http://www.w3.org/2000/svg" width="{width}" height="{height}" viewBox="0 0 {width} {height}" font-family="{family}" font-size="{font_size}">
@@ -123,18 +127,34 @@ fn draw_legend(entries: [legend.Entry], width: Int) -> List<Html> {
   parts
 }
 
+// The proofs end here, where the curves become text.
+fn draw_links(
+  left: Half,
+  right: Half,
+  curves: [Curve],
+  plan: ProofOnly<Plan>,
+  comparison: ProofOnly<Comparison>,
+  layout: ProofOnly<Layout>,
+) -> List<Html> {
+  proved require are_curves_of(plan, comparison.diagram, layout, curves)
+  proved require crossing_curves(curves) == comparison.crossings
+
+  curves.map(curve => draw_link(left, right, curve))
+}
+
 // All the curves have the same x at each step, so two of them cross once if their ends are in
 // opposite orders, and otherwise never. The crossing count relies on that.
-fn draw_link(left: Half, right: Half, link: Link, change: Change) -> Html {
-  (x1, y1) = (left.edge(), left.wing.labels[link.source].y)
-  (x2, y2) = (right.edge(), right.wing.labels[link.target].y)
+fn draw_link(left: Half, right: Half, curve: Curve) -> Html {
+  Curve { link, change, heights } = curve
+  (x1, y1) = (left.edge(), heights.left)
+  (x2, y2) = (right.edge(), heights.right)
   middle = (x1 + x2) / 2
-  curve = "M {x1} {y1} C {middle} {y1} {middle} {y2} {x2} {y2}"
+  path = "M {x1} {y1} C {middle} {y1} {middle} {y2} {x2} {y2}"
   (thickness, dot) = if left.tree.is_leaf(link.source) { (2, 3) } else { (6, 5) }
   title = "{change.name.replace("_", " ")}: {left.tree.path(link.source)} → {right.tree.path(link.target)}"
   ink = color_of(change).ink
   """
-    <g><title>{title}</title>{stroke(curve, change, thickness)}<circle cx="{x1}" cy="{y1}" r="{dot}" fill="{ink}"/><circle cx="{x2}" cy="{y2}" r="{dot}" fill="{ink}"/></g>
+    <g><title>{title}</title>{stroke(path, change, thickness)}<circle cx="{x1}" cy="{y1}" r="{dot}" fill="{ink}"/><circle cx="{x2}" cy="{y2}" r="{dot}" fill="{ink}"/></g>
 
     """
 }

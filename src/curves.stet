@@ -1,0 +1,104 @@
+// The lines as the reader sees them: each with its color's meaning, and the heights of its ends.
+import ./changes { Change, Counterparts, what_happened }
+import ./crossings { Line, crossing_pairs }
+import ./diagram { Diagram }
+import ./layout { Layout, Wing }
+import ./plan { Link, Plan }
+import ./tree { Id }
+
+pub data Curve { link: Link, change: Change, heights: Line }
+
+// Each of the diagram's lines has one curve, which says what happened and runs between its labels.
+pub spec fn are_curves_of(plan: Plan, diagram: Diagram, layout: Layout, curves: [Curve]) -> Bool {
+  opaque
+
+  is_permutation(curves.map(curve => curve.link), diagram.links) and every curve in curves {
+    curve.change == what_happened(plan, curve.link)
+      and is_at(layout.left, curve.link.source, curve.heights.left)
+      and is_at(layout.right, curve.link.target, curve.heights.right)
+  }
+}
+
+spec fn is_at(wing: Wing, id: Id, y: Int) -> Bool {
+  wing.labels.get(id) is some(label) and label.y == y
+}
+
+pub spec fn crossing_curves(curves: [Curve]) -> Int {
+  crossing_pairs(curves.map(curve => curve.heights))
+}
+
+// Lists the curves in the order that they're painted, with the unchanged ones underneath.
+pub fn find_curves(
+  plan: Plan,
+  diagram: Diagram,
+  layout: Layout,
+  counterparts: Counterparts,
+) -> List<Curve> {
+  proved require diagram.carries(plan) and counterparts.are_of(plan)
+  claim are_curves_of(plan, diagram, layout, result)
+
+  curves = diagram.links.map(link => Curve {
+    link,
+    change: counterparts.change(plan, link),
+    heights: Line {
+      left: layout.left.labels[link.source].y,
+      right: layout.right.labels[link.target].y,
+    },
+  })
+
+  spec unsorted = curves
+  prove curves.map(curve => curve.link) == diagram.links
+  painted = curves.sorted_by(curve => curve.change != :unchanged)
+  proof permutation_map(painted, unsorted, curve => curve.link)
+  painted
+}
+
+// The rows are in order and apart, so curves cross just where the row numbers say that lines do.
+pub proof fn curves_cross_as_lines_do(
+  plan: Plan,
+  diagram: Diagram,
+  layout: Layout,
+  curves: [Curve],
+) {
+  require are_curves_of(plan, diagram, layout, curves)
+  require if diagram.left.rows() returns rows { layout.left.stacks(rows, layout.height) }
+  require if diagram.right.rows() returns rows { layout.right.stacks(rows, layout.height) }
+  claim if diagram.lines() returns lines { crossing_curves(curves) == crossing_pairs(lines) }
+
+  if diagram.lines() returns lines {
+    heights = diagram.links.map(link => heights_of(layout, link))
+    permutation_map(
+      curves.map(curve => curve.link),
+      diagram.links,
+      link => heights_of(layout, link),
+    )
+    prove curves.map(curve => curve.heights)
+      == curves.map(curve => curve.link).map(link => heights_of(layout, link))
+    crossings_ignore_order(curves.map(curve => curve.heights), heights)
+    crossings_ignore_spacing(lines, heights)
+  }
+}
+
+spec fn heights_of(layout: Layout, link: Link) -> Line {
+  Line {
+    left: layout.left.labels.get(link.source)?.y else 0,
+    right: layout.right.labels.get(link.target)?.y else 0,
+  }
+}
+
+proof fn crossings_ignore_order(a: [Line], b: [Line]) {
+  require is_permutation(a, b)
+  claim crossing_pairs(a) == crossing_pairs(b)
+}
+
+proof fn crossings_ignore_spacing(a: [Line], b: [Line]) {
+  require a.size == b.size
+  require every i in 0..a.size {
+    every j in 0..a.size {
+      (a[i].left < a[j].left) == (b[i].left < b[j].left)
+        and (a[i].right < a[j].right) == (b[i].right < b[j].right)
+    }
+  }
+
+  claim crossing_pairs(a) == crossing_pairs(b)
+}
