@@ -13,3 +13,8 @@ test "a leaf with no destination opens every section above it, and no other" {
   expect compare(plan, Steps {}).diagram.left.rows().map(id => plan.old_tree.path(id))
     == ["A > B > a", "A > B > gone", "A > C"]
 }
+
+test "the summary gives the count that's left, and the one that it started from" {
+  plan = sample("A > a; A > b; B > c; B > d", "Y > d; Y > b; X > c; X > a", "a,a; b,b; c,c; d,d")
+  expect compare(plan, Steps {}).summary() == "1 crossing, down from 5"
+}

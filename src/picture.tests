@@ -191,6 +191,109 @@ fn nearest(labels: [Shape], path: Str) -> Shape {
     else panic("a top-level category is always drawn")
 }
 
+// Reads a number from the first element with this tag.
+fn attribute(source: Str, tag: Str, name: Str) -> Int {
+  between(between(source, "<{tag}", ">"), " {name}=\"", `"`).to_int()
+    else panic("{name} is a number")
+}
+
+// The ends of a label's box that are toward its tree's root and toward the other tree.
+fn Shape.outer_and_inner(self, side: Str) -> (Int, Int) {
+  left = attribute(@source, "rect", "x")
+  right = left + attribute(@source, "rect", "width")
+  if side == "old" { (left, right) } else { (right, left) }
+}
+
+fn Shape.parent(self) -> Text? {
+  (parent, some(_)) = @title.cut_last('>') else return none
+  "{parent.trim()}"
+}
+
+fn check_labels_are_on_the_page(svg: Str) {
+  (width, height) = (attribute(svg, "svg", "width"), attribute(svg, "svg", "height"))
+  expect between(svg, `viewBox="`, `"`) == "0 0 {width} {height}"
+  top = between(svg, "translate(0 ", ")").to_int() else panic("the trees are moved down")
+  legend_band = between(svg, `<g id="legend">`, "\n</g>")
+  header = attribute(legend_band, "rect", "y") + attribute(legend_band, "rect", "height")
+  for side in ["old", "new"] {
+    for label in shapes(svg, side) {
+      (x, y) = (attribute(label.source, "rect", "x"), attribute(label.source, "rect", "y"))
+      right = x + attribute(label.source, "rect", "width")
+      bottom = y + attribute(label.source, "rect", "height")
+      expect 0 <= x < right <= width and header <= top + y < top + bottom <= height
+      expect x < attribute(label.source, "text", "x") < right
+      expect y < attribute(label.source, "text", "y") < bottom
+      name = between(between(label.source, "<text", "</g>"), ">", "<")
+      expect name == label.title.split_text(" > ").last()
+    }
+  }
+}
+
+test "each label is on the page, with its own name inside it" (seed: u32, steps: Steps) {
+  for files in random_files(seed) { check_labels_are_on_the_page(drawn(files.plan(), steps)) }
+}
+
+test "the page grows to hold long names" {
+  long = "W".repeat(300)
+  svg = drawn(sample("{long} > a; {long} > b", "{long}", "a,{long}"))
+  check_labels_are_on_the_page(svg)
+  check_curves_span_the_gap(svg)
+}
+
+test "a branch touches its parent, and no other section's fork" (seed: u32, steps: Steps) {
+  svg = drawn(random_plan(seed), steps)
+  for side in ["old", "new"] {
+    labels = shapes(svg, side)
+    for label in labels {
+      expect label.numbers[8] == label.outer_and_inner(side).0
+      if label.parent() is some(parent) {
+        expect label.numbers[0] == titled(labels, parent).outer_and_inner(side).1
+      }
+
+      (start, fork, end) = (label.numbers[0], label.numbers[2], label.numbers[8])
+      expect min(start, end) <= fork <= max(start, end)
+      for other in labels {
+        if other.parent() == label.parent() or other.numbers[2] != fork { continue }
+        expect max(label.start_y(), label.y()) < min(other.start_y(), other.y())
+          or max(other.start_y(), other.y()) < min(label.start_y(), label.y())
+      }
+    }
+  }
+}
+
+// The count is only right for curves of this shape, which cross once or never.
+fn check_curves_span_the_gap(svg: Str) {
+  for curve in shapes(svg, "links") {
+    [x1, y1, bend_x1, bend_y1, bend_x2, bend_y2, x2, y2] =
+      curve.numbers else panic("it's one curve")
+    expect x1 < bend_x1 <= bend_x2 < x2 and bend_y1 == y1 and bend_y2 == y2
+    expect curve.source.contains("cx=\"{x1}\" cy=\"{y1}\"")
+    expect curve.source.contains("cx=\"{x2}\" cy=\"{y2}\"")
+    expect shapes(svg, "old").map(label => label.outer_and_inner("old").1).max() == x1 - inset
+    expect shapes(svg, "new").map(label => label.outer_and_inner("new").1).min() == x2 + inset
+  }
+}
+
+test "the curves span the gap between the trees, with the gray ones underneath" (
+  seed: u32,
+  steps: Steps,
+) {
+  svg = drawn(random_plan(seed), steps)
+  check_curves_span_the_gap(svg)
+  expect shapes(svg, "links").map(curve => curve.colors() != colors(:unchanged)).is_sorted()
+}
+
+test "the red labels are the old leaves with no destination" (seed: u32, steps: Steps) {
+  for files in random_files(seed) {
+    svg = drawn(files.plan(), steps)
+    dropped = files.old_leaves.filter(leaf => files.rows.all(row => row.0 != leaf))
+    red = (shapes(svg, "old") + shapes(svg, "new")).filter(
+      label => label.source.contains(`fill="#c42b2b"`)
+    )
+    expect red.map(label => label.title).sorted() == dropped.map(leaf => leaf.join(" > ")).sorted()
+  }
+}
+
 test "each kind of change has its color" {
   plan = sample("a; b; c; d; e", "a; x; S > c; y; z", "a,a; b,x; c,c; d,y; d,z; e,z")
   links = shapes(drawn(plan), "links")
