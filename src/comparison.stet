@@ -18,8 +18,16 @@ pub fn compare(plan: Plan, steps: Steps) -> Comparison {
   // Each category has just its own children under it, unless it's collapsed and matches its twin.
   claim result.diagram.shows(plan, result.twins) and result.twins.is_sound(plan)
 
-  // Every section that matches one in the other tree is collapsed, unless none may be.
+  // Both sides collapse alike. Every section that matches does, unless none may.
+  claim result.twins.is_paired(plan)
   claim if steps.collapse { result.twins.is_complete(plan) }
+  claim if not steps.collapse { result.twins.of_old.all(twin => twin is none) }
+
+  // Without untangling, the order is the files' own.
+  claim if not steps.untangle {
+    result.diagram.left.keeps_order_of(plan.old_tree)
+      and result.diagram.right.keeps_order_of(plan.new_tree)
+  }
 
   // Each visible leaf or collapsed section has one row, and each section's rows stay together.
   claim if result.diagram.left.rows() returns rows {
