@@ -40,14 +40,13 @@ pub fn align(left: Spacing, right: Spacing, lines: [Line]) -> (Spacing, Spacing)
   var above = Line { left: -1, right: -1 }, top = 0
   bottom = Line { left: left.rows.size, right: right.rows.size }
   levels = level_lines(lines) + [bottom]
-  prove goes_down(levels)
   for at, level in levels {
     invariant above == if at == 0 { Line { left: -1, right: -1 } } else { levels[at - 1] }
-    invariant is_placed(left, left_rows, above.left, top)
-    invariant is_placed(right, right_rows, above.right, top)
 
-    prove -1 <= above.left <= level.left <= left.rows.size and above.left < left.rows.size
-    prove -1 <= above.right <= level.right <= right.rows.size and above.right < right.rows.size
+    // Both sides are placed down to the last level line, which is at `top`.
+    invariant is_placed(left, left_rows, above.left, top)
+      and is_placed(right, right_rows, above.right, top)
+
     span = max(
       left.mark(level.left) - left.mark(above.left),
       right.mark(level.right) - right.mark(above.right),
@@ -70,7 +69,6 @@ fn spread(side: Spacing, edit rows: List<Int>, from: Int, to: Int, top: Int, spa
   start = side.mark(from)
   length = side.mark(to) - start
   for row in from + 1..min(to + 1, side.rows.size) {
-    invariant rows.size == row
     invariant is_placed(
       side,
       rows,
@@ -135,11 +133,6 @@ fn longest_chain(lines: [Line]) -> List<Line> {
       every i in 0..j {
         chain[j].left <= chain[i].left and chain[j].right <= chain[i].right
       }
-    }
-
-    invariant if next is some(i) {
-      i < lines.size
-        and every line in chain { lines[i].left <= line.left and lines[i].right <= line.right }
     }
 
     chain.push(lines[at])

@@ -134,12 +134,7 @@ fn count_traffic(plan: Plan) -> Traffic {
     shared: Map(),
   }
 
-  for at, link in plan.links {
-    invariant traffic.counts(plan, plan.links[..at])
-
-    traffic.add(plan, link, proof_only(plan.links[..at]))
-    prove plan.links[..at + 1] == plan.links[..at] + [link]
-  }
+  for at, link in plan.links { traffic.add(plan, link, proof_only(plan.links[..at])) }
 
   traffic
 }
@@ -183,12 +178,7 @@ fn add_one(edit counts: List<Int>, ids: [Id]) {
   claim counts.size == (old counts).size
     and every id, count in counts { count == (old counts)[id] + Int(ids.has(id)) }
 
-  for at, id in ids {
-    invariant counts.size == (old counts).size
-      and every each, count in counts { count == (old counts)[each] + Int(ids[..at].has(each)) }
-
-    counts[id] += 1
-  }
+  for id in ids { counts[id] += 1 }
 }
 
 fn add_one_to_pairs(edit counts: Map<(Id, Id), Int>, sources: [Id], targets: [Id]) {

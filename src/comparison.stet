@@ -59,7 +59,6 @@ pub fn compare(plan: Plan, steps: Steps) -> Comparison {
   start = Diagram(plan, twins)
   diagram = if steps.untangle { untangle(start) } else { copy start }
   proof reordering_keeps_the_links(plan, start, diagram)
-  prove diagram.is_of(plan)
   prove every id in 0..plan.old_tree.size() {
     if plan.old_tree.is_leaf(id) and not plan.links.any(link => link.source == id) {
       if diagram.left.rows() returns rows { rows.has(id) }

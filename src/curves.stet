@@ -46,11 +46,8 @@ pub fn find_curves(
     },
   })
 
-  spec unsorted = curves
   prove curves.map(curve => curve.link) == diagram.links
-  painted = curves.sorted_by(curve => curve.change != :unchanged)
-  proof permutation_map(painted, unsorted, curve => curve.link)
-  painted
+  curves.sorted_by(curve => curve.change != :unchanged)
 }
 
 // The rows are in order and apart, so curves cross just where the row numbers say that lines do.

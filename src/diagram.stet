@@ -17,8 +17,6 @@ pub fn Diagram.new(plan: Plan, twins: Twins) -> Diagram {
 
   left = View(plan.old_tree, twins.of_old)
   rows = left.rows()
-  prove left.is_of(plan.old_tree)
-  prove rows.all_distinct(id => id)
   diagram = Diagram {
     left,
     right: View(plan.new_tree, twins.of_new),

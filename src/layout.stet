@@ -58,11 +58,6 @@ fn stack(tree: Tree, view: View) -> Spacing {
   ids = view.rows()
   var rows = List<Int>(), y = 0
   for at, id in ids {
-    invariant rows.size == at and y >= 0
-    invariant every j, row in rows {
-      row_height <= row <= y and every i in 0..j { rows[i] + row_height <= row }
-    }
-
     if at > 0 and tree.parents[id] != tree.parents[ids[at - 1]] { y += section_gap }
     y += row_height
     rows.push(y)

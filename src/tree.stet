@@ -138,8 +138,6 @@ pub proof fn sections_nest(tree: Tree, a: Id, b: Id, id: Id) {
 pub proof fn siblings_share_nothing(tree: Tree, a: Id, b: Id, id: Id) {
   require root < a < tree.size(), root < b < tree.size(), tree.parents[a] == tree.parents[b]
   claim if tree.contains(a, id) and tree.contains(b, id) { a == b }
-
-  if tree.contains(a, id) and tree.contains(b, id) { sections_nest(tree, a, b, id) }
 }
 
 pub proof fn contents_are_deeper(tree: Tree, section: Id, id: Id) {

@@ -109,6 +109,7 @@ pub fn find_twins(plan: Plan) -> Twins {
   // This reaches children before their parents.
   var twins = no_twins(plan)
   for source in reverse 1..plan.old_tree.size() {
+    // The categories that are done have every match that there is, and no false one.
     invariant twins.is_sound(plan) and twins.spares_roots() and twins.is_complete_from(plan, source)
 
     twin = if plan.old_tree.is_leaf(source) {
@@ -140,7 +141,6 @@ fn leaf_twin(plan: Plan, source: Id) -> Id? {
     if matches(plan, source, target) { result == target }
   }
 
-  proof only_link(plan, source)
   [only] = plan.targets[source] else return none
   if plan.sources[only].size == 1 and plan.new_tree.is_leaf(only) { only } else { none }
 }

@@ -171,9 +171,7 @@ pub fn View.rows(self) -> List<Id> {
     rows_stay_in_order(self, tree, visible)
   }
 
-  rows = visible.filter(id => @branches[id].is_empty())
-  prove rows == @rows_among(visible)
-  rows
+  visible.filter(id => @branches[id].is_empty())
 }
 
 // Returns the number of each category's row, if it has one.

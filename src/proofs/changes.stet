@@ -174,9 +174,5 @@ proof fn children_follow_their_section(plan: Plan, line: Link, above: Link, sour
     }
   } by {
     prove plan.old_tree.is_leaf(source) == plan.new_tree.is_leaf(target)
-    prove plan.old_tree.parents[source] == above.source
-      and plan.new_tree.parents[target] == above.target
-    prove stays_in_place(plan, Link { source, target })
-      == is_same_section(plan, above.source, above.target)
   }
 }

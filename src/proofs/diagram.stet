@@ -28,13 +28,9 @@ proof fn rows_carry_the_links(plan: Plan, twins: Twins, diagram: Diagram, rows: 
   } by {
     own = line_of(plan, twins, diagram.left, link)
     link_has_a_line(plan, twins, diagram, link)
-    prove diagram.links.has(own)
     prove every line in diagram.links { stands_for(plan, line, link) == (line == own) } by {
       if stands_for(plan, line, link) { link_has_one_line(plan, twins, diagram, link, line, own) }
     }
-
-    count_same(diagram.links, line => stands_for(plan, line, link), line => line == own)
-    listed_once(diagram.links, own)
   }
 
   prove every line in diagram.links {
@@ -44,11 +40,6 @@ proof fn rows_carry_the_links(plan: Plan, twins: Twins, diagram: Diagram, rows: 
     line_ends_at_a_row(plan, twins, diagram, line)
     if twins.of_old[line.source] is not none { twins_hold_a_link(plan, twins, line) }
   }
-}
-
-proof fn listed_once(lines: [Link], own: Link) {
-  require lines.all_distinct(line => line)
-  claim lines.count(line => line == own) == Int(lines.has(own))
 }
 
 // The nearest visible category at or above this one.
@@ -137,12 +128,9 @@ proof fn line_ends_at_a_row(plan: Plan, twins: Twins, diagram: Diagram, line: Li
   require is_line(plan, twins, line), diagram.left.has_row(plan.old_tree, line.source)
   claim diagram.right.has_row(plan.new_tree, line.target)
 
-  prove root < line.target < plan.new_tree.size()
-
   parent = plan.new_tree.parents[line.target]
   prove twins.of_old[plan.old_tree.parents[line.source]] is none
   prove if twins.of_new[line.target] is some(source) { source == line.source }
-  prove twins.of_new[parent] is none
   untwinned_is_visible(plan, twins, diagram.right, parent)
 }
 
@@ -174,8 +162,6 @@ proof fn twins_hold_a_link(plan: Plan, twins: Twins, pair: Link) {
         containing_is_transitive(plan.new_tree, pair.target, target, link.target)
       }
     }
-  } else {
-    prove plan.links.has(pair) and stands_for(plan, pair, pair)
   }
 }
 
@@ -188,6 +174,8 @@ pub proof fn reordering_keeps_the_links(plan: Plan, start: Diagram, turned: Diag
       and turned.right.has_row(plan.new_tree, line.target)
   } by {
     reordering_hides_nothing(plan.old_tree, start.left, turned.left, line.source)
+
+    // The right side goes the same way.
     reordering_hides_nothing(plan.new_tree, start.right, turned.right, line.target)
   }
 }

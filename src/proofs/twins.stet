@@ -17,25 +17,6 @@ proof fn one_source_matches(plan: Plan, source: Id, other: Id, target: Id) {
   }
 }
 
-proof fn only_link(plan: Plan, source: Id) {
-  require source < plan.old_tree.size(), plan.old_tree.is_leaf(source)
-  claim every target in 0..plan.new_tree.size() {
-    if matches(plan, source, target) {
-      plan.targets[source] == [target] and plan.sources[target].size == 1
-    }
-  }
-
-  prove every target in 0..plan.new_tree.size() {
-    if matches(plan, source, target) {
-      plan.targets[source] == [target] and plan.sources[target].size == 1
-    }
-  } by {
-    prove every other in plan.targets[source] { other == target }
-    prove plan.targets[source].size == 1
-    count_same(plan.links, link => link.source == source, link => link.target == target)
-  }
-}
-
 proof fn children_have_twins(plan: Plan, twins: Twins, source: Id) {
   require twins.is_sound(plan), twins.is_complete_from(plan, source + 1)
   claim every target in 0..plan.new_tree.size() {

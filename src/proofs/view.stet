@@ -17,8 +17,6 @@ proof fn branches_wait_in_order(view: View, stack: [Id], id: Id, count: Int) {
     branches = view.branches[id]
     last = branches[count - 1]
     branches_wait_in_order(view, stack + [last], id, count - 1)
-    prove stack + branches[..count].reversed() == stack + [last] + branches[..count - 1].reversed()
-    prove view.outlines_in(stack + [last]) == view.outline(last) + view.outlines_in(stack)
   }
 }
 
@@ -29,21 +27,11 @@ proof fn branches_are_children(view: View, tree: Tree, id: Id) {
   }
 
   claim view.branches[id].all_distinct(branch => branch)
-
-  if view.branches[id].size > 0 {
-    permutation_distinct(view.branches[id], tree.children[id], branch => branch)
-  }
 }
 
 pub proof fn views_go_down(view: View, tree: Tree) {
   require view.is_of(tree)
   claim view.goes_down()
-
-  prove every id in 0..tree.size() {
-    every branch in view.branches[id] { id < branch < tree.size() }
-  } by {
-    branches_are_children(view, tree, id)
-  }
 }
 
 // All of an outline is in its section, and is that section or in one of the branches so far.
@@ -55,7 +43,6 @@ proof fn outline_is_inside(view: View, tree: Tree, id: Id, count: Int, x: Id) {
   claim if view.is_visible(tree, id) { view.is_visible(tree, x) }
   decreases (tree.size() - id, count)
 
-  branches_are_children(view, tree, id)
   if count > 0 {
     last = view.branches[id][count - 1]
     if view.outline_to(id, count - 1).has(x) {
@@ -126,21 +113,9 @@ proof fn no_swap(
   claim not (tree.contains(view.branches[section][lower], a)
     and tree.contains(view.branches[section][upper], b))
 
-  branches_are_children(view, tree, id)
-  branches_are_children(view, tree, section)
   (last, low, high) =
     (view.branches[id][count - 1], view.branches[section][lower], view.branches[section][upper])
-  if tree.contains(low, a) and tree.contains(high, b) {
-    siblings_share_nothing(tree, low, high, a)
-    containing_is_transitive(tree, section, low, a)
-    sections_nest(tree, high, last, b)
-    if tree.contains(high, id) { containing_is_transitive(tree, high, id, a) }
-    if tree.contains(last, section) { containing_is_transitive(tree, last, section, a) }
-    prove high == last and section == id and upper == count - 1
-    prove every at in 0..count - 1 { not tree.contains(view.branches[id][at], a) } by {
-      siblings_share_nothing(tree, view.branches[id][at], low, a)
-    }
-  }
+  if tree.contains(low, a) and tree.contains(high, b) { siblings_share_nothing(tree, low, high, a) }
 }
 
 proof fn outline_is_in_order(view: View, tree: Tree, id: Id, count: Int) {
@@ -148,7 +123,6 @@ proof fn outline_is_in_order(view: View, tree: Tree, id: Id, count: Int) {
   claim view.is_in_order(tree, view.outline_to(id, count))
   decreases (tree.size() - id, count)
 
-  branches_are_children(view, tree, id)
   if count > 0 {
     last = view.branches[id][count - 1]
     (first, second) = (view.outline_to(id, count - 1), view.outline(last))
@@ -164,7 +138,6 @@ proof fn outline_is_in_order(view: View, tree: Tree, id: Id, count: Int) {
       parts_meet_above(view, tree, id, count, a, b)
     }
 
-    prove view.outline_to(id, count) == first + second
     prove every x in first + second { tree.contains(id, x) } by {
       outline_is_inside(view, tree, id, count, x)
     }
@@ -207,7 +180,6 @@ proof fn outline_has_branches(view: View, id: Id, count: Int, section: Id, at: I
     if section == id and at == count - 1 {
       outline_has_its_top(view, last, view.branches[last].size)
     } else if section == id {
-      outline_has_its_top(view, id, count - 1)
       outline_has_branches(view, id, count - 1, section, at)
     } else if view.outline_to(id, count - 1).has(section) {
       outline_has_branches(view, id, count - 1, section, at)
@@ -226,7 +198,6 @@ proof fn visible_is_in_outline(view: View, tree: Tree, id: Id) {
   claim view.outline(root).has(id)
   decreases id
 
-  views_go_down(view, tree)
   outline_has_its_top(view, root, view.branches[root].size)
   if id != root {
     parent = tree.parents[id]
@@ -241,7 +212,6 @@ proof fn outline_is_visible(view: View, tree: Tree) {
   require view.is_of(tree)
   claim view.goes_down() and view.has_visible(tree, view.outline(root))
 
-  views_go_down(view, tree)
   outline_is_in_order(view, tree, root, view.branches[root].size)
   prove every id: Id { view.outline(root).has(id) == view.is_visible(tree, id) } by {
     if view.is_visible(tree, id) { visible_is_in_outline(view, tree, id) }
