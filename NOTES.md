@@ -2,6 +2,10 @@
 
 ## Open questions
 
+- **Is a section renamed if it's only put inside a new one?** When "Pans" becomes "Home > Pans" and
+  "Home" holds little else, the rule for renames below pairs "Pans" with "Home". So both are blue
+  and the legend counts a rename, though the line rightly shows a move. That may mislead, and the
+  rule could leave out a section that's found whole somewhere else.
 - **Has a section "changed" if it was moved or renamed as a whole?** Here it still collapses, since
   its one line shows the move or the rename. A rename *inside* a section keeps it open, because
   collapsing would hide that.
@@ -20,6 +24,7 @@
 4. The reported crossing count is exact.
 5. Untangling never leaves more crossings than the files' own order has.
 6. Every link is drawn in the color of what happened to it, unless it's in a collapsed section.
+7. Every link is in exactly one line, and every line stands for at least one link.
 
 ## Other rules
 
