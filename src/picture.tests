@@ -317,5 +317,94 @@ test "a name can't add markup" {
 
 test "a collapsed section isn't a rename while its old name is still there" {
   plan = sample("Sale > a", "Outlet > a; Sale > b", "a,a")
-  expect shapes(drawn(plan), "links").map(link => link.title) == ["move: Sale → Outlet"]
+  expect link_titles(drawn(plan)) == ["move: Sale → Outlet"]
+}
+
+fn Shape.is_blue(self) -> Bool { @source.contains("fill=\"{colors(:rename)}\"") }
+
+fn blue_labels(svg: Str) -> List<Text> {
+  (shapes(svg, "old") + shapes(svg, "new"))
+    .filter(label => label.is_blue())
+    .map(label => label.title)
+}
+
+fn link_titles(svg: Str) -> List<Text> { shapes(svg, "links").map(link => link.title) }
+
+// The legend's counts of what's unchanged, renamed and moved.
+fn first_counts(svg: Str) -> Text {
+  between(svg, `<g id="legend">`, "\n</g>")
+    .lines()
+    .filter(line => line.contains("<text"))
+    .first_items(3)
+    .map(line => between(line, `fill="#1f2933">`, "<"))
+    .join(", ")
+}
+
+const departments =
+  "Kitchen > Knives; Kitchen > Boards; Kitchen > Bowls; Lamps > Desk; Lamps > Floor"
+
+const department_links = "Knives,Knives; Boards,Boards; Bowls,Bowls; Desk,Desk; Floor,Floor"
+
+fn departments_in_home() -> Text { "Home > " + departments.replace("; ", "; Home > ") }
+
+test "departments that are grouped in a new section have moved" {
+  svg = drawn(sample(departments, departments_in_home(), department_links))
+  expect blue_labels(svg) == []
+  expect first_counts(svg) == "0 unchanged, 0 renames, 5 moves"
+  expect link_titles(svg) == ["move: Kitchen → Home > Kitchen", "move: Lamps → Home > Lamps"]
+}
+
+test "departments that are lifted out of a dissolved section have moved" {
+  svg = drawn(sample(departments_in_home(), departments, department_links))
+  expect blue_labels(svg) == []
+  expect first_counts(svg) == "0 unchanged, 0 renames, 5 moves"
+  expect link_titles(svg) == ["move: Home > Kitchen → Kitchen", "move: Home > Lamps → Lamps"]
+}
+
+test "a section that gets a new name and a new depth shows as moves" {
+  plan = sample(
+    "Pans > Woks; Pans > Skillets",
+    "Home > Cookware > Woks; Home > Cookware > Skillets",
+    "Woks,Woks; Skillets,Skillets",
+  )
+  svg = drawn(plan, Steps { collapse: false })
+  expect blue_labels(svg) == []
+  expect first_counts(svg) == "0 unchanged, 0 renames, 2 moves"
+}
+
+test "a section isn't renamed if under half of the shared links keep their depth" {
+  svg = drawn(
+    sample(
+      "Kitchen > Clocks; Kitchen > Knives; Kitchen > Boards",
+      "Home > Clocks; Home > Kitchen > Knives; Home > Kitchen > Boards",
+      "Clocks,Clocks; Knives,Knives; Boards,Boards",
+    )
+  )
+  expect blue_labels(svg) == []
+  expect first_counts(svg) == "0 unchanged, 0 renames, 3 moves"
+}
+
+test "a section is renamed if just half of the shared links keep their depth" {
+  svg = drawn(
+    sample(
+      "Garden > Pots; Garden > Seeds; Garden > Hoses; Garden > Rakes",
+      "Outdoors > Pots; Outdoors > Seeds; Outdoors > Tools > Hoses; Outdoors > Tools > Rakes",
+      "Pots,Pots; Seeds,Seeds; Hoses,Hoses; Rakes,Rakes",
+    )
+  )
+  expect blue_labels(svg) == ["Garden", "Outdoors"]
+  expect first_counts(svg) == "2 unchanged, 1 rename, 2 moves"
+}
+
+test "a section is renamed even if one inside it has its old name" {
+  svg = drawn(
+    sample(
+      "Shoes > Shoes > Flats; Shoes > Shoes > Heels; Shoes > Boots",
+      "Footwear > Shoes > Flats; Footwear > Shoes > Heels; Footwear > Boots",
+      "Flats,Flats; Heels,Heels; Boots,Boots",
+    )
+  )
+  expect blue_labels(svg) == ["Shoes", "Footwear"]
+  expect first_counts(svg) == "3 unchanged, 1 rename, 0 moves"
+  expect link_titles(svg) == ["rename: Shoes → Footwear"]
 }
