@@ -346,3 +346,18 @@ pub proof fn collapsing_hides_no_change(plan: Plan, line: Link, link: Link) {
 
   contents_follow_their_section(plan, line, link.source)
 }
+
+// A section that's found whole under its own name, as when it's only put inside a new one or lifted
+// out of one, is renamed in neither tree.
+pub proof fn a_regrouped_section_is_no_rename(plan: Plan, section: Link, pair: Link) {
+  require plan.old_tree.is_section(section.source), matches(plan, section.source, section.target)
+  require keeps_name(plan, section), pair.source == section.source or pair.target == section.target
+  claim not is_renamed_section(plan, pair)
+}
+
+// A collapsed section's label is blue, in either tree, only if its line is.
+pub proof fn a_blue_label_has_a_blue_line(plan: Plan, line: Link, pair: Link) {
+  require plan.old_tree.is_section(line.source), matches(plan, line.source, line.target)
+  require is_renamed_section(plan, pair), pair.source == line.source or pair.target == line.target
+  claim what_happened(plan, line) is :rename
+}

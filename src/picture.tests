@@ -1,7 +1,7 @@
 // These read the SVG back, and check the rules on what a merchandiser would see.
 import ./comparison { Steps, compare }
 import ./model
-import ./samples { Files, random_files, random_plan, sample }
+import ./samples { Files, grouped, random_files, random_plan, sample }
 
 // A category or a link, with the numbers of its first path.
 type Shape { title: Text, numbers: List<Int>, source: Text }
@@ -407,4 +407,34 @@ test "a section is renamed even if one inside it has its old name" {
   expect blue_labels(svg) == ["Shoes", "Footwear"]
   expect first_counts(svg) == "3 unchanged, 1 rename, 0 moves"
   expect link_titles(svg) == ["rename: Shoes → Footwear"]
+}
+
+test "grouping categories, or undoing that, moves them and renames nothing" (
+  seed: u32,
+  steps: Steps,
+) {
+  grouping = grouped(seed)
+  moved = grouping.rows.count(((from, to)) => from != to)
+  for files in [grouping, grouping.undone()] {
+    svg = drawn(files.plan(), steps)
+    expect blue_labels(svg) == []
+    expect not shapes(svg, "links").any(line => line.is_blue())
+    expect first_counts(svg)
+      == "{files.rows.size - moved} unchanged, 0 renames, {moved.with_noun("move", "moves")}"
+  }
+}
+
+test "a collapsed section's labels are blue just if its line is" (seed: u32) {
+  for files in random_files(seed) {
+    svg = drawn(files.plan())
+    for line in shapes(svg, "links") {
+      for (side, y) in [("old", line.start_y()), ("new", line.end_y())] {
+        for label in shapes(svg, side) {
+          if label.y() == y and label.source.contains(" inside<") {
+            expect label.is_blue() == line.is_blue()
+          }
+        }
+      }
+    }
+  }
 }

@@ -103,3 +103,34 @@ pub fn random_files(seed: u32) -> List<Files> {
   List.filled_by(2, at => reorganized(seed +% u32(at)))
     + List.filled_by(6, at => crowded(seed *% 6 +% u32(at)))
 }
+
+// Puts some of the categories in one place, untouched, inside a new section, and changes nothing
+// else. The new section may have the name of one that goes into it.
+pub fn grouped(seed: u32) -> Files {
+  var rng = random.new(u64(seed))
+  leaves = reorganized(seed).old_leaves
+  chosen = leaves[rng.below(leaves.size)]
+  depth = rng.below(chosen.size)
+  group = "S{rng.below(5)}"
+  members = [chosen[depth], group, "S{rng.below(5)}", "leaf{rng.below(8)}"]
+  var rows = List<(Names, Names)>()
+  for leaf in leaves {
+    var path = copy leaf
+    if leaf.first_items(depth) == chosen[..depth] and members.has(leaf[depth]) {
+      path.insert(depth, group)
+    }
+
+    rows.push((leaf, path))
+  }
+
+  Files { old_leaves: leaves, new_leaves: rows.map(row => row.1), rows }
+}
+
+// The same reorganization, from the new tree back to the old one.
+pub fn Files.undone(self) -> Files {
+  Files {
+    old_leaves: @new_leaves,
+    new_leaves: @old_leaves,
+    rows: @rows.map(((from, to)) => (to, from)),
+  }
+}
