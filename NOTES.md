@@ -2,19 +2,7 @@
 
 ## Open questions
 
-- **Is a section renamed if it's only put inside a new one?** When "Pans" becomes "Home > Pans" and
-  "Home" holds little else, the rule for renames below pairs "Pans" with "Home". So both are blue
-  and the legend counts a rename, though the line rightly shows a move. That may mislead, and the
-  rule could leave out a section that's found whole somewhere else.
-- **Has a section "changed" if it was moved or renamed as a whole?** Here it still collapses, since
-  its one line shows the move or the rename. A rename *inside* a section keeps it open, because
-  collapsing would hide that.
-- **Which crossings are counted?** Those in the picture. A collapsed section has one line, however
-  many links it stands for, and lines that only share an end don't cross.
-- **What is a real move?** A link whose two ends have different parents, where a renamed section
-  counts as the same parent. The input doesn't link sections, so their renames are inferred.
-- **Is a category that's in both trees linked without saying so?** No. Only the links file links
-  categories, so one that it leaves out has no destination.
+None.
 
 ## Rules that must always hold
 
@@ -25,13 +13,23 @@
 5. Untangling never leaves more crossings than the files' own order has.
 6. Every link is drawn in the color of what happened to it, unless it's in a collapsed section.
 7. Every link is in exactly one line, and every line stands for at least one link.
+8. A section that's only put inside a new one, or only lifted out of one, is never shown or counted
+   as renamed.
+9. A collapsed section's label is blue only if its line is blue.
 
 ## Other rules
 
 - An old section and a new one are the same section if their parents are, and they have the same
-  name. Failing that, it's a rename if they share over half of the links of each, and neither has a
-  namesake there. So what goes from "Sale" to "Outlet" has moved if "Sale" is still there.
+  name. Failing that, it's a rename if they share over half of the links of each, at least half of
+  the shared links keep their depth, and neither has a namesake there. So what goes from "Sale" to
+  "Outlet" has moved if "Sale" is still there.
+- A link keeps its depth if its old and new paths have the same number of names.
+- A move is a change of parent, where a renamed section is the same parent.
 - A link of a split or a merge has that color, even if it also moves or keeps its name.
+- A section that's moved or renamed whole still collapses, and its one line shows the move or the
+  rename. A rename inside a section keeps it open.
+- The crossings counted are those in the picture. A collapsed section has one line, however many
+  links it stands for, and lines that only share an end don't cross.
 - The legend counts the whole plan, collapsed or not. A split or a merge counts once, a renamed
   section is one rename, and a moved section is a move for each lowest category in it.
 - The captions' "categories", and a collapsed section's "inside", count lowest categories.

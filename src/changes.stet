@@ -5,8 +5,7 @@ import ./diagram { stands_for }
 import ./plan { Link, Plan }
 import ./twins { matches }
 import ./tree {
-  Id, Tree, containing_is_transitive, contents_are_deeper, leaves_contain_nothing, root,
-  sections_nest,
+  Id, Tree, containing_is_transitive, leaves_contain_nothing, level_sections_share_nothing, root,
 }
 
 pub type Change = unchanged | rename | move | split | merge | split_and_merge
@@ -16,7 +15,8 @@ pub type Change = unchanged | rename | move | split | merge | split_and_merge
 pub type Counterparts { of_old: Map<Id, Id> }
 
 // Two sections are counterparts if their parents are, and they have the same name. Failing that,
-// they are if they share most of their links, and neither has a namesake to be paired with.
+// they are if they share most of their links, at least half of those keep their depth, and neither
+// has a namesake to be paired with.
 pub spec fn is_same_section(plan: Plan, source: Id, target: Id) -> Bool {
   decreases source
 
@@ -27,6 +27,7 @@ pub spec fn is_same_section(plan: Plan, source: Id, target: Id) -> Bool {
   is_same_section(plan, old_parent, new_parent)
     and (old_name == new_name
       or (share_most_links(plan, source, target)
+        and half_keep_their_depth(plan, source, target)
         and not has_section_named(plan.new_tree, new_parent, old_name)
         and not has_section_named(plan.old_tree, old_parent, new_name)))
 }
@@ -43,6 +44,11 @@ spec fn share_most_links(plan: Plan, source: Id, target: Id) -> Bool {
     and 2 * shared > links_arriving(plan, plan.links, target)
 }
 
+spec fn half_keep_their_depth(plan: Plan, source: Id, target: Id) -> Bool {
+  2 * links_keeping_depth(plan, plan.links, source, target)
+    >= links_between(plan, plan.links, source, target)
+}
+
 spec fn links_leaving(plan: Plan, links: [Link], source: Id) -> Int {
   links.count(link => plan.old_tree.contains(source, link.source))
 }
@@ -55,6 +61,14 @@ spec fn links_between(plan: Plan, links: [Link], source: Id, target: Id) -> Int 
   links.count(
     link => plan.old_tree.contains(source, link.source)
       and plan.new_tree.contains(target, link.target)
+  )
+}
+
+spec fn links_keeping_depth(plan: Plan, links: [Link], source: Id, target: Id) -> Int {
+  links.count(
+    link => plan.old_tree.contains(source, link.source)
+      and plan.new_tree.contains(target, link.target)
+      and plan.old_tree.depth(link.source) == plan.new_tree.depth(link.target)
   )
 }
 
@@ -123,7 +137,12 @@ fn section_named(tree: Tree, parent: Id, name: Str) -> Id? {
 }
 
 // How many links leave each old section, arrive in each new one, and join each two at one depth.
-type Traffic { leaving: List<Int>, arriving: List<Int>, shared: Map<(Id, Id), Int> }
+type Traffic {
+  leaving: List<Int>,
+  arriving: List<Int>,
+  shared: Map<(Id, Id), Int>,
+  keeping_depth: Map<(Id, Id), Int>,  // of the shared ones
+}
 
 fn count_traffic(plan: Plan) -> Traffic {
   claim result.counts(plan, plan.links)
@@ -132,6 +151,7 @@ fn count_traffic(plan: Plan) -> Traffic {
     leaving: List.filled(plan.old_tree.size(), 0),
     arriving: List.filled(plan.new_tree.size(), 0),
     shared: Map(),
+    keeping_depth: Map(),
   }
 
   for at, link in plan.links { traffic.add(plan, link, proof_only(plan.links[..at])) }
@@ -149,6 +169,10 @@ fn Traffic.add(edit self, plan: Plan, link: Link, done: ProofOnly<[Link]>) {
   add_one(edit @leaving, old_sections)
   add_one(edit @arriving, new_sections)
   add_one_to_pairs(edit @shared, old_sections, new_sections)
+  if old_sections.size == new_sections.size {
+    add_one_to_pairs(edit @keeping_depth, old_sections, new_sections)
+  }
+
   prove every source in 1..plan.old_tree.size() {
     old_sections.has(source)
       == (plan.old_tree.is_section(source) and plan.old_tree.contains(source, link.source))
@@ -192,7 +216,8 @@ fn add_one_to_pairs(edit counts: Map<(Id, Id), Int>, sources: [Id], targets: [Id
   }
 }
 
-// Pairs each old section with the new one at its depth that shares over half of the links of each.
+// Pairs each old section with the new one at its depth that shares over half of the links of each,
+// if at least half of those keep their depth.
 fn find_heirs(plan: Plan) -> Map<Id, Id> {
   claim are_heirs(plan, result)
 
@@ -205,15 +230,16 @@ fn find_heirs(plan: Plan) -> Map<Id, Id> {
       }
     }
 
-    prove (2 * count > max(traffic.leaving[source], traffic.arriving[target]))
-      == is_heir(plan, source, target)
+    inherits = 2 * count > max(traffic.leaving[source], traffic.arriving[target])
+      and 2 * (traffic.keeping_depth.get((source, target)) else 0) >= count
+    prove inherits == is_heir(plan, source, target)
     prove every other: Id {
       if is_heir(plan, source, target) and is_heir(plan, source, other) { other == target }
     } by {
       one_heir(plan, source, target, other)
     }
 
-    if 2 * count > max(traffic.leaving[source], traffic.arriving[target]) { heirs[source] = target }
+    if inherits { heirs[source] = target }
   }
 
   heirs
@@ -353,6 +379,8 @@ pub proof fn a_regrouped_section_is_no_rename(plan: Plan, section: Link, pair: L
   require plan.old_tree.is_section(section.source), matches(plan, section.source, section.target)
   require keeps_name(plan, section), pair.source == section.source or pair.target == section.target
   claim not is_renamed_section(plan, pair)
+
+  if is_renamed_section(plan, pair) { renamed_to_its_match(plan, section, pair) }
 }
 
 // A collapsed section's label is blue, in either tree, only if its line is.
@@ -360,4 +388,6 @@ pub proof fn a_blue_label_has_a_blue_line(plan: Plan, line: Link, pair: Link) {
   require plan.old_tree.is_section(line.source), matches(plan, line.source, line.target)
   require is_renamed_section(plan, pair), pair.source == line.source or pair.target == line.target
   claim what_happened(plan, line) is :rename
+
+  renamed_to_its_match(plan, line, pair)
 }

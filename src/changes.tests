@@ -46,6 +46,19 @@ test "a section that keeps its name isn't taken for another" {
   expect changes(sample("A > a", "A > b; B > a", "a,a")) == [:move]
 }
 
+test "only the shared links' depths decide a rename, whichever way they change" {
+  plan = sample("A > a; A > B > b; A > c", "X > a; X > b; c", "a,a; b,b; c,c")
+  expect renamed_sections(plan) == ["A -> X"]
+  opposite = sample("A > a; A > B > b; A > c", "X > Y > a; X > b; Z > c", "a,a; b,b; c,c")
+  expect renamed_sections(opposite) == []
+}
+
+test "a split or a merge stays one where its sections aren't renamed" {
+  plan = sample("A > a; A > b; A > c", "X > Y > a; X > Y > b; X > Y > z", "a,a; a,z; b,b; c,b")
+  expect changes(plan) == [:split, :split, :merge, :merge]
+  expect renamed_sections(plan) == []
+}
+
 test "a leaf isn't a section's namesake" {
   expect changes(sample("A > a", "A; B > a", "a,a")) == [:unchanged]
 }

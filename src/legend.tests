@@ -10,7 +10,7 @@ test "sections count as renames, and what's in them as unchanged or moved" {
     "B > a; B > b; X > S > c; X > S > d; f",
     "a,a; b,b; c,c; d,d; e,f",
   )
-  expect texts(plan) == "2 unchanged, 3 renames, 2 moves, 0 splits, 0 merges"
+  expect texts(plan) == "2 unchanged, 2 renames, 2 moves, 0 splits, 0 merges"
 }
 
 test "a split or a merge counts once" {

@@ -33,7 +33,10 @@ fn is_same_section(files: Files, was: [Text], now: [Text]) -> Bool {
   leaving = links(files).filter(((from, _)) => is_inside(from, was))
   arriving = links(files).filter(((_, to)) => is_inside(to, now))
   shared = leaving.count(link => arriving.has(link))
-  shared > leaving.size - shared and shared > arriving.size - shared
+  change_depth = leaving.count(link => arriving.has(link) and link.0.size != link.1.size)
+  shared > leaving.size - shared
+    and shared > arriving.size - shared
+    and change_depth <= shared - change_depth
 }
 
 // Returns the old and the new path of each one.

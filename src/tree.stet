@@ -13,6 +13,7 @@ pub type Tree {
   by_name: Map<(Id, Text), Id> = Map(),
 }
   claim @names.size == @parents.size == @children.size and @names.size > 0
+  claim @names[root] == ""
   // Each category comes after its parent, and is among the children of that parent and no other.
   claim every id in 1..@parents.size { @parents[id] < id and @children[@parents[id]].has(id) }
   claim every id in 0..@children.size {
@@ -85,6 +86,7 @@ pub fn Tree.find_or_add(edit self, parent: Id, name: Str) -> Id {
 
 // Returns the sections above a category, from the top-level one down, and then the category.
 pub fn Tree.lineage(self, id: Id) -> List<Id> {
+  claim result.size == @depth(id)
   claim every at, section in result { root < section < @size() and @depth(section) == at + 1 }
   claim every section in 1..@size() { result.has(section) == @contains(section, id) }
 
@@ -140,7 +142,22 @@ pub proof fn siblings_share_nothing(tree: Tree, a: Id, b: Id, id: Id) {
   claim if tree.contains(a, id) and tree.contains(b, id) { a == b }
 }
 
-pub proof fn contents_are_deeper(tree: Tree, section: Id, id: Id) {
+pub proof fn level_sections_share_nothing(tree: Tree, a: Id, b: Id, id: Id) {
+  claim if tree.depth(a) == tree.depth(b) and tree.contains(a, id) and tree.contains(b, id) {
+    a == b
+  }
+
+  if tree.contains(a, id) and tree.contains(b, id) {
+    sections_nest(tree, a, b, id)
+    if tree.contains(a, b) {
+      contents_are_deeper(tree, a, b)
+    } else {
+      contents_are_deeper(tree, b, a)
+    }
+  }
+}
+
+proof fn contents_are_deeper(tree: Tree, section: Id, id: Id) {
   require tree.contains(section, id)
   claim section == id or tree.depth(section) < tree.depth(id)
   decreases id

@@ -8,7 +8,9 @@ spec fn are_level_sections(plan: Plan, source: Id, target: Id) -> Bool {
 }
 
 spec fn is_heir(plan: Plan, source: Id, target: Id) -> Bool {
-  are_level_sections(plan, source, target) and share_most_links(plan, source, target)
+  are_level_sections(plan, source, target)
+    and share_most_links(plan, source, target)
+    and half_keep_their_depth(plan, source, target)
 }
 
 spec fn are_heirs(plan: Plan, heirs: Map<Id, Id>) -> Bool {
@@ -32,6 +34,8 @@ spec fn Traffic.counts(self, plan: Plan, links: [Link]) -> Bool {
       every target: Id {
         if are_level_sections(plan, source, target) {
           (@shared.get((source, target)) else 0) == links_between(plan, links, source, target)
+            and (@keeping_depth.get((source, target)) else 0)
+              == links_keeping_depth(plan, links, source, target)
         } else {
           not @shared.has((source, target))
         }
@@ -83,14 +87,7 @@ proof fn one_heir(plan: Plan, source: Id, a: Id, b: Id) {
     prove every link in plan.links {
       not (plan.new_tree.contains(a, link.target) and plan.new_tree.contains(b, link.target))
     } by {
-      if plan.new_tree.contains(a, link.target) and plan.new_tree.contains(b, link.target) {
-        sections_nest(plan.new_tree, a, b, link.target)
-        if plan.new_tree.contains(a, b) {
-          contents_are_deeper(plan.new_tree, a, b)
-        } else {
-          contents_are_deeper(plan.new_tree, b, a)
-        }
-      }
+      level_sections_share_nothing(plan.new_tree, a, b, link.target)
     }
 
     prove links_between(plan, plan.links, source, a) + links_between(plan, plan.links, source, b)
@@ -174,5 +171,90 @@ proof fn children_follow_their_section(plan: Plan, line: Link, above: Link, sour
     }
   } by {
     prove plan.old_tree.is_leaf(source) == plan.new_tree.is_leaf(target)
+  }
+}
+
+// A section that matches another can only be renamed to that one. The two that are renamed share a
+// link that keeps its depth, and it runs between the two that match, so all four are at one depth.
+proof fn renamed_to_its_match(plan: Plan, line: Link, pair: Link) {
+  require plan.old_tree.is_section(line.source), matches(plan, line.source, line.target)
+  require is_renamed_section(plan, pair), pair.source == line.source or pair.target == line.target
+  claim pair == line
+
+  same_sections_are_level(plan, pair.source, pair.target)
+  prove share_most_links(plan, pair.source, pair.target)
+    and half_keep_their_depth(plan, pair.source, pair.target)
+  prove links_keeping_depth(plan, plan.links, pair.source, pair.target) > 0
+  prove every link in plan.links {
+    if stands_for(plan, pair, link)
+        and plan.old_tree.depth(link.source) == plan.new_tree.depth(link.target) {
+      pair == line
+    }
+  } by {
+    links_stay_within(plan, line, link)
+    level_sections_share_nothing(plan.old_tree, pair.source, line.source, link.source)
+    level_sections_share_nothing(plan.new_tree, pair.target, line.target, link.target)
+  }
+}
+
+// These two match, and each is as far down in its end of the line as the other.
+spec fn matches_within(plan: Plan, line: Link, source: Id, target: Id) -> Bool {
+  matches(plan, source, target)
+    and plan.old_tree.contains(line.source, source)
+    and plan.new_tree.contains(line.target, target)
+    and plan.old_tree.depth(source) - plan.old_tree.depth(line.source)
+      == plan.new_tree.depth(target) - plan.new_tree.depth(line.target)
+}
+
+proof fn links_stay_within(plan: Plan, line: Link, link: Link) {
+  require matches(plan, line.source, line.target), plan.links.has(link)
+  claim if plan.old_tree.contains(line.source, link.source)
+      or plan.new_tree.contains(line.target, link.target) {
+    matches_within(plan, line, link.source, link.target)
+  }
+
+  if plan.old_tree.contains(line.source, link.source) {
+    old_contents_match(plan, line, link.source)
+  } else if plan.new_tree.contains(line.target, link.target) {
+    new_contents_match(plan, line, link.target)
+    prove every source in 0..plan.old_tree.size() {
+      if matches(plan, source, link.target) { source == link.source }
+    }
+  }
+}
+
+proof fn old_contents_match(plan: Plan, line: Link, source: Id) {
+  require matches(plan, line.source, line.target), plan.old_tree.contains(line.source, source)
+  claim any target in 0..plan.new_tree.size() { matches_within(plan, line, source, target) }
+  decreases source
+
+  if source == line.source {
+    prove matches_within(plan, line, source, line.target)
+  } else {
+    parent = plan.old_tree.parents[source]
+    old_contents_match(plan, line, parent)
+    prove every above in 0..plan.new_tree.size() {
+      if matches_within(plan, line, parent, above) {
+        any target in plan.new_tree.children[above] { matches_within(plan, line, source, target) }
+      }
+    }
+  }
+}
+
+proof fn new_contents_match(plan: Plan, line: Link, target: Id) {
+  require matches(plan, line.source, line.target), plan.new_tree.contains(line.target, target)
+  claim any source in 0..plan.old_tree.size() { matches_within(plan, line, source, target) }
+  decreases target
+
+  if target == line.target {
+    prove matches_within(plan, line, line.source, target)
+  } else {
+    parent = plan.new_tree.parents[target]
+    new_contents_match(plan, line, parent)
+    prove every above in 0..plan.old_tree.size() {
+      if matches_within(plan, line, above, parent) {
+        any source in plan.old_tree.children[above] { matches_within(plan, line, source, target) }
+      }
+    }
   }
 }
