@@ -148,11 +148,11 @@ pub proof fn level_sections_share_nothing(tree: Tree, a: Id, b: Id, id: Id) {
   }
 
   if tree.contains(a, id) and tree.contains(b, id) {
-    sections_nest(tree, a, b, id)
+    sections_nest(tree, a, b, id)  // One is in the other, and so is deeper unless they're equal.
     if tree.contains(a, b) {
       contents_are_deeper(tree, a, b)
     } else {
-      contents_are_deeper(tree, b, a)
+      contents_are_deeper(tree, b, a)  // The other way round is alike.
     }
   }
 }

@@ -182,9 +182,6 @@ proof fn renamed_to_its_match(plan: Plan, line: Link, pair: Link) {
   claim pair == line
 
   same_sections_are_level(plan, pair.source, pair.target)
-  prove share_most_links(plan, pair.source, pair.target)
-    and half_keep_their_depth(plan, pair.source, pair.target)
-  prove links_keeping_depth(plan, plan.links, pair.source, pair.target) > 0
   prove every link in plan.links {
     if stands_for(plan, pair, link)
         and plan.old_tree.depth(link.source) == plan.new_tree.depth(link.target) {
@@ -193,6 +190,8 @@ proof fn renamed_to_its_match(plan: Plan, line: Link, pair: Link) {
   } by {
     links_stay_within(plan, line, link)
     level_sections_share_nothing(plan.old_tree, pair.source, line.source, link.source)
+
+    // The new tree goes the same way.
     level_sections_share_nothing(plan.new_tree, pair.target, line.target, link.target)
   }
 }
