@@ -157,7 +157,7 @@ pub proof fn level_sections_share_nothing(tree: Tree, a: Id, b: Id, id: Id) {
   }
 }
 
-proof fn contents_are_deeper(tree: Tree, section: Id, id: Id) {
+pub proof fn contents_are_deeper(tree: Tree, section: Id, id: Id) {
   require tree.contains(section, id)
   claim section == id or tree.depth(section) < tree.depth(id)
   decreases id
