@@ -39,3 +39,10 @@ test "any text is refused, or gives a tree whose paths read back" (text: Text) {
 }
 
 test "only one byte-order mark is dropped" { expect paths("\u{feff}\u{feff}A") == ["\u{feff}A"] }
+
+test "a stray line break doesn't join two categories, or indent one" {
+  stray = each("\r", "\u{b}", "\u{c}", "\u{85}", "\u{2028}", "\u{2029}")
+  expected = "2: there's a line break that isn't LF or CR LF"
+  expect mistake("Office\n  Fax{stray}  Pagers\n") == expected
+  expect mistake("Home > Rugs\n{stray}Toys > Kites\n") == expected
+}
