@@ -46,3 +46,16 @@ test "a stray line break doesn't join two categories, or indent one" {
   expect mistake("Office\n  Fax{stray}  Pagers\n") == expected
   expect mistake("Home > Rugs\n{stray}Toys > Kites\n") == expected
 }
+
+// A tab is spacing and LF ends a line. No other such character is in a name or an indent.
+test "a control character or a line separator is refused, or changes nothing" (position: u8) {
+  text = "Home\n  Wall Art\n\n  Rugs\nToys > Kites\n"
+  at = Int(position) % (text.size + 1)
+  for code in 0..=0x2029 {
+    c = Char.of(u32(code)) else panic("the surrogates come later")
+    if c is '\t' | '\n' { continue }
+    if unicode.category(c) is not :control | :line_separator | :paragraph_separator { continue }
+    damaged = "{text[..at]}{c}{text[at..]}"
+    expect mistake(damaged) != "none" or paths(damaged) == paths(text)
+  }
+}
