@@ -39,6 +39,8 @@ None.
   alone separates a path's names, and one that doesn't, as in "Ages >5", is part of a name.
 - A tree is refused if it's empty, lists a category twice, has a control character in a name, or has
   indentation that matches no line above. Blank lines are skipped, and there are no comments.
+- A tree's lines end with LF or CR LF. Any other line break, such as a lone CR or a form feed, is
+  refused if there's text after it on its line. A tab is spacing, as is a line break in a CSV cell.
 - In the links, other columns are ignored, a repeated row counts once, and a row with a blank cell
   links nothing. A top-level lowest category's name means that one, since it's also its path.
 - `-o` may not name one of the inputs.

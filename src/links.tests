@@ -39,6 +39,10 @@ test "a spreadsheet's export is read" {
   expect links("\u{feff}Owner, New,Old\r\nAnn,Rest,Rugs\r\n,,\r\n") == ["Home > Rugs -> All > Rest"]
 }
 
+test "a line break in a cell is spacing" {
+  expect links("old,new\n\"Home >\r\nRugs\",Rest") == ["Home > Rugs -> All > Rest"]
+}
+
 test "a repeated row isn't a second link" {
   expect links("old,new\nRugs,Rest\nHome > Rugs,Rest") == ["Home > Rugs -> All > Rest"]
 }

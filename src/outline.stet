@@ -30,6 +30,11 @@ fn is_unprintable(c: Char) -> Bool {
   unicode.category(c) is :control or c is '\u{fffe}' | '\u{ffff}'
 }
 
+// Some programs end a line at these. Read as spacing, one would join two categories or indent one.
+fn is_stray_break(c: Char) -> Bool {
+  c is '\u{b}' | '\u{c}' | '\r' | '\u{85}' | '\u{2028}' | '\u{2029}'
+}
+
 // Closes the lines that can't be the parent of one with this indent, and returns its parent.
 fn close_lines(edit open: List<OpenLine>, indent: Str, line: Size) -> Id {
   last = open.last() else return root
@@ -46,6 +51,10 @@ pub fn parse(text: Str) -> Tree {
     line = index + 1
     (indent, path) = unicode.split_prefix_where(content, c => c.is_space())
     if path.is_empty() { continue }
+    (written, _) = unicode.split_suffix_where(content, c => c.is_space())
+    if written.char_list().any(is_stray_break) {
+      fail Mistake { line, message: "there's a line break that isn't LF or CR LF" }
+    }
 
     var id = close_lines(edit open, indent, line)
     for name in split_path(path, line) { id = tree.find_or_add(id, name) }

@@ -59,3 +59,7 @@ test "a control character or a line separator is refused, or changes nothing" (p
     expect mistake(damaged) != "none" or paths(damaged) == paths(text)
   }
 }
+
+test "a tab is spacing, and so is a stray line break with nothing after it" {
+  expect paths("Wall\tArt\r\r\n\u{c}\n  Prints\r") == ["Wall Art", "Wall Art > Prints"]
+}
