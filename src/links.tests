@@ -39,6 +39,15 @@ test "a spreadsheet's export is read" {
   expect links("\u{feff}Owner, New,Old\r\nAnn,Rest,Rugs\r\n,,\r\n") == ["Home > Rugs -> All > Rest"]
 }
 
+test "other columns are ignored, even two with one name" {
+  expect links("old,Notes,new,Notes\nRugs,slow,Rest,\n") == ["Home > Rugs -> All > Rest"]
+  expect links("ID,old,id,new\n7,Rugs,8,Rest\n") == ["Home > Rugs -> All > Rest"]
+}
+
+test "a wrong header is reported with its own line" {
+  expect mistake("\n\nfrom,to\n") == `3: the first row has to name the columns "old" and "new"`
+}
+
 test "a line break in a cell is spacing" {
   expect links("old,new\n\"Home >\r\nRugs\",Rest") == ["Home > Rugs -> All > Rest"]
 }
