@@ -44,6 +44,36 @@ test "other columns are ignored, even two with one name" {
   expect links("ID,old,id,new\n7,Rugs,8,Rest\n") == ["Home > Rugs -> All > Rest"]
 }
 
+table Heading | text: Str {
+  was         | "old"
+  was_padded  | " Old"
+  now         | "new"
+  now_padded  | "NEW "
+  notes       | "notes"
+  notes_upper | "Notes"
+  blank       | ""
+}
+
+table Heading.cell(self) -> Str {
+  :was or :was_padded => "Rugs"
+  :now or :now_padded => "Rest"
+  else                => "Kites"
+}
+
+test "a header is read just if it names old and new once each" (headings: [Heading; 5]) {
+  for width in 2..=5 {
+    columns = headings[..width]
+    text = [columns.map(column => column.text), columns.map(column => column.cell())]
+      .map(row => row.join(","))
+      .join("\n")
+    if ["Rugs", "Rest"].all(cell => columns.count(column => column.cell() == cell) == 1) {
+      expect links(text) == ["Home > Rugs -> All > Rest"]
+    } else {
+      expect mistake(text).starts_with("1: ")
+    }
+  }
+}
+
 test "a wrong header is reported with its own line" {
   expect mistake("\n\nfrom,to\n") == `3: the first row has to name the columns "old" and "new"`
 }
