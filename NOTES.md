@@ -43,4 +43,6 @@ None.
   refused if there's text after it on its line. A tab is spacing, as is a line break in a CSV cell.
 - In the links, other columns are ignored, a repeated row counts once, and a row with a blank cell
   links nothing. A top-level lowest category's name means that one, since it's also its path.
+- The links are refused if two columns are named "old", or two "new", whatever their case, or if a
+  row has more or fewer cells than the header.
 - `-o` may not name one of the inputs.

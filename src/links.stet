@@ -40,13 +40,32 @@ fn Directory.leaf(self, cell: Str, line: Size) -> Id? {
   fail Mistake { line, message }
 }
 
+fn find_column(headings: [Text], name: Str, line: Size) -> Size {
+  if headings.count(heading => heading == name) > 1 {
+    fail csv.ParseError { line, kind: :duplicate_column }
+  }
+
+  headings.find(name)
+    else fail Mistake { line, message: `the first row has to name the columns "old" and "new"` }
+}
+
 fn read_links(text: Str, old_leaves: Directory, new_leaves: Directory) -> List<Link> {
-  var rows = csv.named_reader(text, ','), links = List<Link>()
-  rows.rename_columns(name => name.trim().lower_ascii())
-  (some(old_column), some(new_column)) = (rows.names.find("old"), rows.names.find("new"))
-    else fail Mistake { line: 1, message: `the first row has to name the columns "old" and "new"` }
+  // csv.named_reader won't do, since it refuses any repeated heading, even of an ignored column.
+  var rows = csv.reader(text, ','), links = List<Link>()
+  headings: List<Text> = if rows.next() {
+    rows.row.map(cell => cell.trim().lower_ascii())
+  } else {
+    []
+  }
+
+  old_column = find_column(headings, "old", rows.line)
+  new_column = find_column(headings, "new", rows.line)
 
   while rows.next() {
+    if rows.row.size != headings.size {
+      fail csv.ParseError { line: rows.line, kind: :wrong_cell_count }
+    }
+
     source = old_leaves.leaf(rows.row[old_column], rows.line)
     target = new_leaves.leaf(rows.row[new_column], rows.line)
     if source is some(from) and target is some(to) { links.push(Link { source: from, target: to }) }

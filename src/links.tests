@@ -103,6 +103,8 @@ test "a mistake is reported with its line" {
     == `2: "All" is a section of the new tree, so link its lowest categories`
   expect mistake("old,new\nPots, Pans,Rest")
     == "2: a row has a different number of cells than the header"
+  expect mistake("old,new\nRugs") == "2: a row has a different number of cells than the header"
+  expect mistake("old,new,New") == "1: two columns have the same name"
 }
 
 test "a damaged file is read or refused" (position: u8, damage: Char) {
