@@ -315,6 +315,16 @@ test "a name can't add markup" {
   expect not svg.contains("<b>") and not svg.contains("<script") and not svg.contains("]]>")
 }
 
+// A viewer orders what's between these two characters by itself, apart from the text around it.
+fn isolated(name: Str) -> Text { "\u{2068}{name}\u{2069}" }
+
+test "a right-to-left name doesn't pull in the count or the arrow beside it" {
+  (kitchen, shoes, boots) = ("מטבח", "נעליים", "מגפיים")
+  svg = drawn(sample("{kitchen} > a; {shoes}", "{kitchen} > a; {boots}", "a,a; {shoes},{boots}"))
+  expect svg.contains(">{isolated(kitchen)}<tspan")
+  expect link_titles(svg).has("rename: {isolated(shoes)} → {isolated(boots)}")
+}
+
 test "a collapsed section isn't a rename while its old name is still there" {
   plan = sample("Sale > a", "Outlet > a; Sale > b", "a,a")
   expect link_titles(drawn(plan)) == ["move: Sale → Outlet"]
