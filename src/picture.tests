@@ -1,4 +1,5 @@
 // These read the SVG back, and check the rules on what a merchandiser would see.
+import unicode
 import ./comparison { Steps, compare }
 import ./model
 import ./samples { Files, grouped, random_files, random_plan, sample }
@@ -323,6 +324,36 @@ test "a right-to-left name doesn't pull in the count or the arrow beside it" {
   svg = drawn(sample("{kitchen} > a; {shoes}", "{kitchen} > a; {boots}", "a,a; {shoes},{boots}"))
   expect svg.contains(">{isolated(kitchen)}<tspan")
   expect link_titles(svg).has("rename: {isolated(shoes)} → {isolated(boots)}")
+}
+
+// The letters of some right-to-left scripts, and the marks and overrides that act as they do.
+fn right_to_left_chars() -> List<Char> {
+  var chars: List<Char> = ['\u{200f}', '\u{202b}', '\u{202e}']
+  for code in 0..0x20000 {
+    c = Char.of(u32(code)) else continue
+    if unicode.is_letter(c)
+        and unicode.script(c) is :hebrew | :arabic | :syriac | :thaana | :nko | :hanifi_rohingya
+          | :adlam {
+      chars.push(c)
+    }
+  }
+
+  chars
+}
+
+const right_to_left: List<Char> = right_to_left_chars()
+
+test "wherever a right-to-left name is written, it's isolated" (
+  seed: u32,
+  pick: u16,
+  steps: Steps,
+) {
+  name = unicode.nfc("1 {right_to_left[Int(pick) % right_to_left.size]}!")
+  for files in random_files(seed) {
+    svg = drawn(files.with_name(name).plan(), steps)
+    expect svg.count(name) == drawn(files.with_name("?").plan(), steps).count("?")
+    expect svg.count(isolated(name)) == svg.count(name)
+  }
 }
 
 test "a collapsed section isn't a rename while its old name is still there" {

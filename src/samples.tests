@@ -134,3 +134,16 @@ pub fn Files.undone(self) -> Files {
     rows: @rows.map(((from, to)) => (to, from)),
   }
 }
+
+// The same reorganization, with this name in place of S0 and N0.
+pub fn Files.with_name(self, name: Str) -> Files {
+  Files {
+    old_leaves: @old_leaves.map(path => with_name(path, name)),
+    new_leaves: @new_leaves.map(path => with_name(path, name)),
+    rows: @rows.map(((from, to)) => (with_name(from, name), with_name(to, name))),
+  }
+}
+
+fn with_name(path: Names, name: Str) -> Names {
+  path.map(own => if own is "S0" | "N0" { "{name}" } else { copy own })
+}
