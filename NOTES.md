@@ -37,6 +37,8 @@ None.
   found with fewer crossings, and the old tree turns first.
 - Names are case-sensitive, but spacing and the encoding of accents are ignored. A ">" that stands
   alone separates a path's names, and one that doesn't, as in "Ages >5", is part of a name.
+- A right-to-left name is set apart in the picture by invisible marks, so that counts, arrows and
+  paths still read from left to right around it.
 - A tree is refused if it's empty, lists a category twice, has a control character in a name, or has
   indentation that matches no line above. Blank lines are skipped, and there are no comments.
 - A tree's lines end with LF or CR LF. Any other line break, such as a lone CR or a form feed, is

@@ -9,7 +9,7 @@ import ./legend
 import ./palette { Color, color_of }
 import ./plan { Plan }
 import ./tree { Id, Tree, root }
-import ./typeface { family, font_size, text_width }
+import ./typeface { family, font_size, isolate, text_width }
 
 const margin = 32
 const headings_width = 860
@@ -32,6 +32,10 @@ fn Half.x(self, distance: Int) -> Int { @origin + @direction * distance }
 
 // Where this half's lines end.
 fn Half.edge(self) -> Int { @x(@wing.width + inset) }
+
+fn Half.name(self, id: Id) -> Text { isolate(@tree.names[id]) }
+
+fn Half.path(self, id: Id) -> Text { @tree.lineage(id).map(at => @name(at)).join(" > ") }
 
 pub fn draw(plan: Plan, comparison: Comparison) -> Text {
   proved require comparison.diagram.is_of(plan) and comparison.diagram.carries(plan)
@@ -151,7 +155,7 @@ fn draw_link(left: Half, right: Half, curve: Curve) -> Html {
   middle = (x1 + x2) / 2
   path = "M {x1} {y1} C {middle} {y1} {middle} {y2} {x2} {y2}"
   (thickness, dot) = if left.tree.is_leaf(link.source) { (2, 3) } else { (6, 5) }
-  title = "{change.name.replace("_", " ")}: {left.tree.path(link.source)} → {right.tree.path(link.target)}"
+  title = "{change.name.replace("_", " ")}: {left.path(link.source)} → {right.path(link.target)}"
   ink = color_of(change).ink
   """
     <g><title>{title}</title>{stroke(path, change, thickness)}<circle cx="{x1}" cy="{y1}" r="{dot}" fill="{ink}"/><circle cx="{x2}" cy="{y2}" r="{dot}" fill="{ink}"/></g>
@@ -173,7 +177,7 @@ fn Half.draw(self) -> List<Html> {
   @wing.labels.filter_map((id, label) => {
     if id == root { return none }
     category: Html = """
-      <g><title>{@tree.path(id)}</title>{@draw_branch(id, label)}{@draw_label(id, label)}</g>
+      <g><title>{@path(id)}</title>{@draw_branch(id, label)}{@draw_label(id, label)}</g>
 
       """
     category
@@ -229,6 +233,6 @@ fn Half.draw_label(self, id: Id, label: Label) -> Html {
   }
 
   """
-    <rect x="{x}" y="{label.y - 10}" width="{label.width}" height="20" rx="6" fill="{fill}" stroke="{outline}"/><text x="{text_x}" y="{label.y + 4}" text-anchor="{anchor}" fill="{color.ink}">{@tree.names[id]}{note}</text>
+    <rect x="{x}" y="{label.y - 10}" width="{label.width}" height="20" rx="6" fill="{fill}" stroke="{outline}"/><text x="{text_x}" y="{label.y + 4}" text-anchor="{anchor}" fill="{color.ink}">{@name(id)}{note}</text>
     """
 }

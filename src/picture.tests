@@ -328,7 +328,7 @@ test "a right-to-left name doesn't pull in the count or the arrow beside it" {
 
 // The letters of some right-to-left scripts, and the marks and overrides that act as they do.
 fn right_to_left_chars() -> List<Char> {
-  var chars: List<Char> = ['\u{200f}', '\u{202b}', '\u{202e}']
+  var chars: List<Char> = ['\u{200f}', '\u{202b}', '\u{202e}', '\u{2067}']
   for code in 0..0x20000 {
     c = Char.of(u32(code)) else continue
     if unicode.is_letter(c)

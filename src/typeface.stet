@@ -1,4 +1,5 @@
-// An SVG file can't ask how wide its text is, so this estimates it for Helvetica and Arial.
+// How text is set. An SVG file can't ask how wide its text is, so this estimates it for Helvetica
+// and Arial.
 import unicode
 
 pub const family = "Helvetica, Arial, Liberation Sans, sans-serif"
@@ -27,5 +28,19 @@ pub fn text_width(text: Str) -> Int {
   (text.char_list().sum(c => advance(c)) * font_size).ceil_div(100)
 }
 
+// A viewer would run a right-to-left name together with a number or an arrow beside it, and show
+// them out of order. Unicode's invisible isolate marks keep the name to itself.
+pub fn isolate(name: Str) -> Text {
+  if name.char_list().any(is_right_to_left) { "\u{2068}{name}\u{2069}" } else { name }
+}
+
+// The blocks that Unicode keeps for such scripts, and then its marks that set that direction.
+fn is_right_to_left(c: Char) -> Bool {
+  c is '\u{590}'..='\u{8ff}' | '\u{fb1d}'..='\u{fdff}' | '\u{fe70}'..='\u{fefc}'
+    or c is '\u{10800}'..='\u{10fff}' | '\u{1e800}'..='\u{1efff}'
+    or c is '\u{200f}' | '\u{202b}' | '\u{202e}' | '\u{2067}'
+}
+
+expect isolate("Café 台所 1") == "Café 台所 1"
 expect text_width("") == 0
 expect text_width("ill") < text_width("abc") < text_width("WWW") < text_width("台所用")
