@@ -5,8 +5,11 @@ import ./rotate { rotate, slide }
 import ./tree { root }
 import ./view { View }
 
-// The categories and lines that all the nudges together may visit. This bounds their time.
-const effort = 5_000_000
+// The categories and lines that the whole search may visit. This bounds its time.
+const effort = 15_000_000
+
+// Even the largest diagram may have this many rounds, in each of which both trees turn.
+const least_rounds = 8
 
 type Side = left | right
 
@@ -77,17 +80,28 @@ fn settle_after_nudge(start: Diagram, side: Side, edit rng: random.Rng) -> Diagr
   settle(nudged, side.other())
 }
 
-// A small diagram doesn't need many nudges, and a large one can't afford them.
-fn nudge_count(diagram: Diagram) -> Int {
-  shown = diagram.left.visible().size + diagram.right.visible().size + diagram.links.size
-  in_all = diagram.left.branches.size + diagram.right.branches.size
-  min(10 * shown, effort / (shown + in_all / 16))
+fn shown_count(diagram: Diagram) -> Int {
+  diagram.left.visible().size + diagram.right.visible().size + diagram.links.size
 }
+
+// A collapsed category costs a round far less than one that's shown.
+fn round_limit(diagram: Diagram) -> Size {
+  claim result == least_rounds or result * diagram.links.size <= effort
+
+  in_all = diagram.left.branches.size + diagram.right.branches.size
+  max(effort / (shown_count(diagram) + in_all / 16), least_rounds)
+}
+
+// A small diagram doesn't need many nudges, and a large one can't afford their few rounds each.
+fn nudge_count(diagram: Diagram) -> Int { min(10 * shown_count(diagram), round_limit(diagram) / 3) }
 
 // Taking turns gets stuck where a section and its match would have to move together. So this then
 // moves a branch of one tree, lets the other follow, and keeps the outcome only if it's better.
 pub fn untangle(start: Diagram) -> Diagram {
   claim result.reorders(start) and result.crossings() <= start.crossings()
+
+  // However slowly the crossings fall, the diagram's size limits how often the trees turn.
+  claim if round_limit(start) returns limit { rotate_side.calls.size <= 2 * limit }
 
   // The old tree turns first, so that the new one keeps its planned order where it can.
   var best = settle(start, :left)
