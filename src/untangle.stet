@@ -34,14 +34,20 @@ fn rotate_side(edit diagram: Diagram, side: Side) {
   }
 }
 
-// Turns one tree and then the other, for as long as that removes crossings.
-fn settle(start: Diagram, first: Side) -> Diagram {
+// Turns one tree and then the other, for as long as that removes crossings and rounds are left.
+fn settle(start: Diagram, first: Side, edit rounds_left: Size) -> Diagram {
   claim result.reorders(start) and result.crossings() <= start.crossings()
+  claim rotate_side.calls.size <= 2 * old rounds_left
+  claim if succeeds {
+    rotate_side.calls.size == 2 * (old rounds_left - rounds_left)
+  }
 
   var best = copy start, fewest = start.crossings()
-  while fewest > 0 {
+  while fewest > 0 and rounds_left > 0 {
     invariant best.reorders(start) and fewest == best.crossings() and fewest <= start.crossings()
+    invariant rotate_side.calls.size == 2 * (old rounds_left - rounds_left)
 
+    rounds_left -= 1
     var next = copy best
     rotate_side(edit next, first)
     rotate_side(edit next, first.other())
@@ -68,8 +74,17 @@ fn nudge(edit view: View, edit rng: random.Rng) {
   slide(edit view.branches[id], rng.below(count), rng.below(count))
 }
 
-fn settle_after_nudge(start: Diagram, side: Side, edit rng: random.Rng) -> Diagram {
+fn settle_after_nudge(
+  start: Diagram,
+  side: Side,
+  edit rng: random.Rng,
+  edit rounds_left: Size,
+) -> Diagram {
   claim result.reorders(start)
+  claim rotate_side.calls.size <= 2 * old rounds_left
+  claim if succeeds {
+    rotate_side.calls.size == 2 * (old rounds_left - rounds_left)
+  }
 
   var nudged = copy start
   match side {
@@ -77,7 +92,7 @@ fn settle_after_nudge(start: Diagram, side: Side, edit rng: random.Rng) -> Diagr
     :right => nudge(edit nudged.right, edit rng)
   }
 
-  settle(nudged, side.other())
+  settle(nudged, side.other(), edit rounds_left)
 }
 
 fn shown_count(diagram: Diagram) -> Int {
@@ -103,17 +118,21 @@ pub fn untangle(start: Diagram) -> Diagram {
   // However slowly the crossings fall, the diagram's size limits how often the trees turn.
   claim if round_limit(start) returns limit { rotate_side.calls.size <= 2 * limit }
 
+  var rounds_left = round_limit(start)
+
   // The old tree turns first, so that the new one keeps its planned order where it can.
-  var best = settle(start, :left)
+  var best = settle(start, :left, edit rounds_left)
   var fewest = best.crossings()
 
   // The seed is fixed, so that the same files always give the same picture.
   var rng = random.new(1)
   for turn in 0..nudge_count(start) {
     invariant best.reorders(start) and fewest == best.crossings() and fewest <= start.crossings()
+    invariant rotate_side.calls.size == 2 * (round_limit(start) - rounds_left)
 
-    if fewest == 0 { break }
-    next = settle_after_nudge(best, if turn % 2 == 0 { :left } else { :right }, edit rng)
+    if fewest == 0 or rounds_left == 0 { break }
+    side: Side = if turn % 2 == 0 { :left } else { :right }
+    next = settle_after_nudge(best, side, edit rng, edit rounds_left)
     crossings = next.crossings()
     if crossings < fewest { (best, fewest) = (next, crossings) }
   }

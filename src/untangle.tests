@@ -50,7 +50,8 @@ test "no two neighboring branches are better the other way up" (seed: u32) {
 
 test "a nudge gets past an order that neither tree can improve alone" {
   start = expanded(sample("A > a; A > c; b; d", "B > c; B > b; a; d", "a,a; b,b; c,c; d,d"))
-  expect settle(start, :left).crossings() == 1
+  var rounds_left = round_limit(start)
+  expect settle(start, :left, edit rounds_left).crossings() == 1
   expect untangle(start).crossings() == 0
 }
 
@@ -98,4 +99,22 @@ fn scrambled(seed: u64) -> Plan {
 test "these small diagrams get the fewest crossings that any order has" {
   start = expanded(scrambled(u64(each(0..40))))
   expect untangle(start).crossings() == fewest_possible(start)
+}
+
+test "settling stops when its rounds run out, and keeps what they gained" {
+  start = expanded(tangled_list(60))
+  var one: Size = 1, many: Size = 100
+  early = settle(start, :left, edit one)
+  late = settle(start, :left, edit many)
+  expect one == 0 and 0 < many < 98
+  expect late.crossings() < early.crossings() < start.crossings()
+}
+
+// Each old leaf is split between two new ones, and shares each with a neighbor.
+fn tangled_list(count: Int) -> Plan {
+  sample(
+    List.filled_by(count, at => "{at * 7 % count}").join("; "),
+    List.filled_by(count, at => "{at * 23 % count}").join("; "),
+    List.filled_by(count, at => "{at},{at}; {at},{(at + 1) % count}").join("; "),
+  )
 }
