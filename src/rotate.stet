@@ -70,8 +70,10 @@ fn sort_by_averages(edit branches: List<Id>, ends: [Ends]) {
 fn sift(edit branches: List<Id>, ends: [Ends]) {
   claim is_permutation(branches, old branches)
 
-  for branch in copy branches {
-    from = branches.find(branch) else panic("sifting loses no branch")
+  for at, branch in copy branches {
+    // Only the last few branches can have slid past this one, so it's at most `reach` higher up.
+    from = branches[..=at].find_last_where(other => other == branch)
+      else panic("a branch doesn't go down before its turn")
     slide(edit branches, from, best_place(branches, from, ends))
   }
 }
