@@ -2,7 +2,22 @@
 
 ## Open questions
 
-None.
+- **Is it a rename if the section's name lives on one level up or down?** By the rule below it can
+  be. "Home > Kitchen > Cutlery" becoming "Kitchen > Tools > Cutlery" shows Home renamed to Kitchen,
+  and Kitchen to Tools. And Kitchen, put inside Home, shows as renamed to Home if half of its links
+  are splits that end directly in Home. The rule could call both of those moves.
+- **Should categories with no link count against a rename?** They don't. If Fax loses all but its
+  Cables, which go to an otherwise new Garden, then Fax is renamed to Garden and Cables is
+  unchanged. The rule could ask for over half of each section's categories, and not of its links.
+- **Should invisible characters make two names differ?** They do. A pasted zero-width space, or the
+  byte-order mark where two files were joined, gives a second "Home" that looks like the first, and
+  so a rename or moves. They could be dropped or refused, though Persian and emoji need some.
+- **Should a cell be refused if it could also mean something else?** With "Shoes > Shoes" and
+  "Shoes > Boots", the cell "Shoes" links just the first, even if the section was meant. With "Sale"
+  and "Toys > Sale", the cell "Sale" is the top-level one. Neither gets a warning.
+- **Should a tree be read more strictly?** One stray space before a path puts it under the line
+  above, tab-separated names become one name, and "Size > 50in" is always a path. Each is drawn as
+  it was read. The first two could be refused, and the last needs a way to quote a name.
 
 ## Rules that must always hold
 
@@ -35,6 +50,7 @@ None.
 - The captions' "categories", and a collapsed section's "inside", count lowest categories.
 - The same files always give the same picture. Branches keep the files' order unless another is
   found with fewer crossings, and the old tree turns first.
+- The diagram's size limits the search, which stops there even if it's still removing crossings.
 - Names are case-sensitive, but spacing and the encoding of accents are ignored. A ">" that stands
   alone separates a path's names, and one that doesn't, as in "Ages >5", is part of a name.
 - A right-to-left name is set apart in the picture by invisible marks, so that counts, arrows and
