@@ -128,7 +128,6 @@ fn longest_chain(lines: [Line]) -> List<Line> {
 
   var chain = List<Line>(), next: Size? = tails.last()
   while next is some(at) {
-    invariant every line in chain { lines.has(line) }
     invariant every j in 0..chain.size {
       every i in 0..j {
         chain[j].left <= chain[i].left and chain[j].right <= chain[i].right

@@ -44,6 +44,7 @@ fn settle(start: Diagram, first: Side, edit rounds_left: Size) -> Diagram {
 
   var best = copy start, fewest = start.crossings()
   while fewest > 0 and rounds_left > 0 {
+    // A round is only kept if it's better, and each one is paid for.
     invariant best.reorders(start) and fewest == best.crossings() and fewest <= start.crossings()
     invariant rotate_side.calls.size == 2 * (old rounds_left - rounds_left)
 
