@@ -61,3 +61,69 @@ test "an input isn't overwritten" with scenarios {
     expect run_command("old new links -o {input}") == failure(2, "--out is one of the inputs")
   })
 }
+
+// Runs the tool on an old tree, a new one and their links.
+fn run_on(files: [Text]) -> CommandResult {
+  for at, name in ["old", "new", "links"] { write_file(name, files[at]) }
+  run_command("old new links")
+}
+
+// Expects these files to give the same picture as the plain ones, with this text in it.
+fn check_drawn_as(files: [Text], plain: [Text], shown: Str) {
+  with_tool(() => {
+    outcome = run_on(files)
+    expect outcome.exit_code == 0 and outcome.stdout.contains(">{shown}<")
+    expect outcome == run_on(plain)
+  })
+}
+
+test "a byte-order mark where two exports were joined isn't a rename" with scenarios {
+  (tree, rows) = ("Home\n  Pans\nToys\n  Kites\n", "old,new\nPans,Pans\nKites,Kites\n")
+  joined = "\u{feff}Home\n  Pans\n\u{feff}Toys\n  Kites\n"
+  check_drawn_as([tree, joined, rows], [tree, tree, rows], "0 renames")
+}
+
+test "invisible characters aren't part of a name, a heading or a quoted cell" with scenarios {
+  check_drawn_as(
+    [
+      "Home > Cook\u{ad}ware\nHome > Pots\nHome > Rugs\n",
+      "Home > Cookware\nHome\u{200e} > Pots\u{200b}\nHome >\u{2060} Mats\n",
+      "\u{200e}old,new\u{200b}\nCookware,Cookware\nPots,Pots\n"
+        + "\u{202a}\"Home > Rugs\"\u{202c},\u{2068}Mats\u{2069}\n",
+    ],
+    [
+      "Home > Cookware\nHome > Pots\nHome > Rugs\n",
+      "Home > Cookware\nHome > Pots\nHome > Mats\n",
+      "old,new\nCookware,Cookware\nPots,Pots\nHome > Rugs,Mats\n",
+    ],
+    "1 rename",
+  )
+}
+
+test "invisible characters leave indentation, blank lines and blank cells alone" with scenarios {
+  check_drawn_as(
+    [
+      "Office\n\u{200b}  Fax\n\u{feff}\n \u{200f} Pens\n",
+      "Office\n  Pens\n",
+      "old,new\nFax,\u{200b}\nPens,Pens\n",
+    ],
+    ["Office\n  Fax\n  Pens\n", "Office\n  Pens\n", "old,new\nPens,Pens\n"],
+    "2 categories, 1 with no destination",
+  )
+}
+
+test "two lines that differ only by an invisible character list a category twice" with scenarios {
+  with_tool(() => {
+    expect run_on(["Home\n  Pans\n  Pans\u{200b}\n", "Home\n  Pans\n", "old,new\nPans,Pans\n"])
+      == failure(1, `old:3: "Home > Pans" is already on line 2`)
+  })
+}
+
+test "a joiner is part of a name, and a direction mark isn't" with scenarios {
+  (apart, joined) = ("کتاب\u{200c}ها", "کتابها")
+  check_drawn_as(
+    ["{apart}\n", "{joined}\n", "old,new\n\u{2068}{apart}\u{2069},{joined}\u{200f}\n"],
+    [apart, joined, "old,new\n{apart},{joined}\n"],
+    "rename: \u{2068}{apart}\u{2069} → \u{2068}{joined}\u{2069}",
+  )
+}
