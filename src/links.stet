@@ -1,5 +1,6 @@
 // Reads the links from CSV, whose columns "old" and "new" each name a leaf.
 import csv
+import ./invisible { look_alike }
 import ./outline { Mistake, split_path }
 import ./plan { Link, Plan }
 import ./tree { Id, Tree, root }
@@ -86,4 +87,10 @@ pub fn parse(text: Str, take old_tree: Tree, take new_tree: Tree) -> Plan {
   var plan = Plan(old_tree, new_tree)
   for link in links { plan.add(link) }
   plan
+}
+
+pub proof fn invisible_characters_change_no_links(a: Str, b: Str, old_tree: Tree, new_tree: Tree) {
+  require look_alike(a, b)
+  claim if parse(a, old_tree, new_tree) returns plan { identical(parse(b, old_tree, new_tree), plan) }
+  claim if parse(a, old_tree, new_tree) fails mistake { parse(b, old_tree, new_tree) fails other and other == mistake }
 }

@@ -1,5 +1,7 @@
 // These tests run the real main on a simulated machine.
+import random
 import server/scenarios { CommandResult, read_file, run_command, write_file }
+import ./samples { invisible_chars }
 
 fn with_tool(scene: fn()) {
   scenarios.run(
@@ -126,4 +128,35 @@ test "a joiner is part of a name, and a direction mark isn't" with scenarios {
     [apart, joined, "old,new\n{apart},{joined}\n"],
     "rename: \u{2068}{apart}\u{2069} → \u{2068}{joined}\u{2069}",
   )
+}
+
+// Puts invisible characters in about half of a text's gaps, some of them in runs.
+fn sprinkled(text: Str, edit rng: random.Rng) -> Text {
+  choices = invisible_chars.char_list()
+  var chars = text.char_list()
+  for at in reverse 0..=chars.size {
+    while rng.below(2) == 0 { chars.insert(at, choices[rng.below(choices.size)]) }
+  }
+
+  Text.from_chars(chars)
+}
+
+test "invisible characters change neither the picture nor a refusal" (seed: u32) with scenarios {
+  var rng = random.new(u64(seed))
+  old_tree = "Cafe\u{301}\r\n\tCups, Mugs\r\n\r\n\tFax\r\nToys > Ages >5\r\n"
+  new_tree = "Caf\u{e9} > Cups\nמשחקים\n  Kites\n"
+  rows = "Old,new\r\n\"Cups, Mugs\",Caf\u{e9} > Cups\r\n\r\nFax,\r\nToys > Ages >5,Kites"
+  with_tool(() => {
+    for (plain, exit_code) in [
+      ([old_tree, new_tree, rows], 0),
+      ([old_tree, "\n", rows], 1),
+      ([old_tree, "A\n  B\n\n C", rows], 1),
+      ([old_tree, new_tree, "old,new\n\nFax,Pagers"], 1),
+      ([old_tree, new_tree, "old,new\n\n\"Fax\"es,"], 1),
+    ] {
+      expected = run_on(plain.map(text => "{text}"))
+      expect expected.exit_code == exit_code
+      expect run_on(plain.map(text => sprinkled(text, edit rng))) == expected
+    }
+  })
 }

@@ -1,6 +1,7 @@
 // Reads a tree from text that has a category on each line. A line goes below the one that it's
 // indented under, and may be a path, as in "Home > Kitchen".
 import unicode
+import ./invisible { look_alike }
 import ./tree { Id, Tree, root }
 
 // What's wrong with a line of an input file.
@@ -67,4 +68,10 @@ pub fn parse(text: Str) -> Tree {
 
   if tree.is_leaf(root) { fail Mistake { line: 1, message: "there are no categories" } }
   tree
+}
+
+pub proof fn invisible_characters_change_no_tree(a: Str, b: Str) {
+  require look_alike(a, b)
+  claim if parse(a) returns tree { identical(parse(b), tree) }
+  claim if parse(a) fails mistake { parse(b) fails other and other == mistake }
 }

@@ -147,3 +147,7 @@ pub fn Files.with_name(self, name: Str) -> Files {
 fn with_name(path: Names, name: Str) -> Names {
   path.map(own => if own is "S0" | "N0" { "{name}" } else { copy own })
 }
+
+// The characters that the inputs are read without.
+pub const invisible_chars = "\u{ad}\u{200b}\u{2060}\u{feff}\u{61c}\u{200e}\u{200f}"
+  + "\u{202a}\u{202b}\u{202c}\u{202d}\u{202e}\u{2066}\u{2067}\u{2068}\u{2069}"
