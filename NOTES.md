@@ -9,9 +9,6 @@
 - **Should categories with no link count against a rename?** They don't. If Fax loses all but its
   Cables, which go to an otherwise new Garden, then Fax is renamed to Garden and Cables is
   unchanged. The rule could ask for over half of each section's categories, and not of its links.
-- **Should invisible characters make two names differ?** They do. A pasted zero-width space, or the
-  byte-order mark where two files were joined, gives a second "Home" that looks like the first, and
-  so a rename or moves. They could be dropped or refused, though Persian and emoji need some.
 - **Should a cell be refused if it could also mean something else?** With "Shoes > Shoes" and
   "Shoes > Boots", the cell "Shoes" links just the first, even if the section was meant. With "Sale"
   and "Toys > Sale", the cell "Sale" is the top-level one. Neither gets a warning.
@@ -31,6 +28,8 @@
 8. A section that's only put inside a new one, or only lifted out of one, is never shown or counted
    as renamed.
 9. A collapsed section's label is blue only if its line is blue.
+10. Putting any of the invisible characters below anywhere in any input never changes the picture,
+    or whether and at which line a file is refused.
 
 ## Other rules
 
@@ -51,6 +50,9 @@
 - The same files always give the same picture. Branches keep the files' order unless another is
   found with fewer crossings, and the old tree turns first.
 - The diagram's size limits the search, which stops there even if it's still removing crossings.
+- All three files are read as if these invisible characters weren't in them: U+00AD, U+200B, U+2060,
+  U+FEFF, and the direction marks U+061C, U+200E, U+200F, U+202A to U+202E and U+2066 to U+2069.
+  Others count, including the joiners U+200C and U+200D.
 - Names are case-sensitive, but spacing and the encoding of accents are ignored. A ">" that stands
   alone separates a path's names, and one that doesn't, as in "Ages >5", is part of a name.
 - A right-to-left name is set apart in the picture by invisible marks, so that counts, arrows and

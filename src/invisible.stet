@@ -13,3 +13,9 @@ fn is_direction_mark(c: Char) -> Bool {
 pub spec fn look_alike(a: Str, b: Str) -> Bool {
   a.char_list().filter(c => not is_invisible(c)) == b.char_list().filter(c => not is_invisible(c))
 }
+
+pub fn without_invisible(text: Str) -> Text {
+  claim result.char_list() == text.char_list().filter(c => not is_invisible(c))
+
+  Text.from_chars(text.char_list().filter(c => not is_invisible(c)))
+}

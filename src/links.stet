@@ -1,6 +1,6 @@
 // Reads the links from CSV, whose columns "old" and "new" each name a leaf.
 import csv
-import ./invisible { look_alike }
+import ./invisible { look_alike, without_invisible }
 import ./outline { Mistake, split_path }
 import ./plan { Link, Plan }
 import ./tree { Id, Tree, root }
@@ -77,7 +77,7 @@ fn read_links(text: Str, old_leaves: Directory, new_leaves: Directory) -> List<L
 
 pub fn parse(text: Str, take old_tree: Tree, take new_tree: Tree) -> Plan {
   links = read_links(
-    text,
+    without_invisible(text),
     Directory("old", old_tree),
     Directory("new", new_tree),
   ) catch csv.ParseError(e) {
@@ -91,6 +91,11 @@ pub fn parse(text: Str, take old_tree: Tree, take new_tree: Tree) -> Plan {
 
 pub proof fn invisible_characters_change_no_links(a: Str, b: Str, old_tree: Tree, new_tree: Tree) {
   require look_alike(a, b)
-  claim if parse(a, old_tree, new_tree) returns plan { identical(parse(b, old_tree, new_tree), plan) }
-  claim if parse(a, old_tree, new_tree) fails mistake { parse(b, old_tree, new_tree) fails other and other == mistake }
+  claim if parse(a, old_tree, new_tree) returns plan {
+    identical(parse(b, old_tree, new_tree), plan)
+  }
+
+  claim if parse(a, old_tree, new_tree) fails mistake {
+    parse(b, old_tree, new_tree) fails other and other == mistake
+  }
 }

@@ -1,7 +1,7 @@
 // Reads a tree from text that has a category on each line. A line goes below the one that it's
 // indented under, and may be a path, as in "Home > Kitchen".
 import unicode
-import ./invisible { look_alike }
+import ./invisible { look_alike, without_invisible }
 import ./tree { Id, Tree, root }
 
 // What's wrong with a line of an input file.
@@ -46,7 +46,7 @@ fn close_lines(edit open: List<OpenLine>, indent: Str, line: Size) -> Id {
   open.last()?.id else root
 }
 
-pub fn parse(text: Str) -> Tree {
+fn read_tree(text: Str) -> Tree {
   var tree = Tree(), open = List<OpenLine>(), listed_on = Map<Id, Size>()
   for index, content in text.lines() {
     line = index + 1
@@ -69,6 +69,8 @@ pub fn parse(text: Str) -> Tree {
   if tree.is_leaf(root) { fail Mistake { line: 1, message: "there are no categories" } }
   tree
 }
+
+pub fn parse(text: Str) -> Tree { read_tree(without_invisible(text)) }
 
 pub proof fn invisible_characters_change_no_tree(a: Str, b: Str) {
   require look_alike(a, b)

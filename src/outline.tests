@@ -38,7 +38,11 @@ test "any text is refused, or gives a tree whose paths read back" (text: Text) {
   expect paths("\u{feff}" + listed.join("\n")) == listed
 }
 
-test "only one byte-order mark is dropped" { expect paths("\u{feff}\u{feff}A") == ["\u{feff}A"] }
+test "every byte-order mark is dropped" { expect paths("\u{feff}\u{feff}A") == ["A"] }
+
+test "a letter takes its accent across an invisible character" {
+  expect paths("Cafe\u{200b}\u{301}") == ["Caf\u{e9}"]
+}
 
 test "a stray line break doesn't join two categories, or indent one" {
   stray = each("\r", "\u{b}", "\u{c}", "\u{85}", "\u{2028}", "\u{2029}")

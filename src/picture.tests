@@ -326,9 +326,9 @@ test "a right-to-left name doesn't pull in the count or the arrow beside it" {
   expect link_titles(svg).has("rename: {isolated(shoes)} → {isolated(boots)}")
 }
 
-// The letters of some right-to-left scripts, and the marks and overrides that act as they do.
+// The letters of some right-to-left scripts.
 fn right_to_left_chars() -> List<Char> {
-  var chars: List<Char> = ['\u{200f}', '\u{202b}', '\u{202e}', '\u{2067}']
+  var chars = List<Char>()
   for code in 0..0x20000 {
     c = Char.of(u32(code)) else continue
     if unicode.is_letter(c)

@@ -34,11 +34,10 @@ pub fn isolate(name: Str) -> Text {
   if name.char_list().any(is_right_to_left) { "\u{2068}{name}\u{2069}" } else { name }
 }
 
-// The blocks that Unicode keeps for such scripts, and then its marks that set that direction.
+// The blocks that Unicode keeps for such scripts.
 fn is_right_to_left(c: Char) -> Bool {
   c is '\u{590}'..='\u{8ff}' | '\u{fb1d}'..='\u{fdff}' | '\u{fe70}'..='\u{fefc}'
     or c is '\u{10800}'..='\u{10fff}' | '\u{1e800}'..='\u{1efff}'
-    or c is '\u{200f}' | '\u{202b}' | '\u{202e}' | '\u{2067}'
 }
 
 expect isolate("Café 台所 1") == "Café 台所 1"
