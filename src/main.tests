@@ -160,3 +160,18 @@ test "invisible characters change neither the picture nor a refusal" (seed: u32)
     }
   })
 }
+
+test "a stray space before a path doesn't hide a dropped category" with scenarios {
+  with_tool(() => {
+    outcome = run_on([
+      "Home > Fax\n Home > Pots\nHome > Rugs\n",
+      "Home > Pots\nHome > Rugs\n",
+      "old,new\nPots,Pots\nRugs,Rugs\n",
+    ])
+    expect outcome == failure(
+      1,
+      "old:2: a line that's indented under another holds one name, so line up a full path with "
+        + `the top level, or write a name's ">" as in "Size >50in"`,
+    )
+  })
+}
