@@ -1,5 +1,7 @@
 // Reads a tree from text that has a category on each line. A line goes below the one that it's
 // indented under, and may be a path, as in "Home > Kitchen".
+part proofs/outline
+
 import unicode
 import ./invisible { look_alike, without_invisible }
 import ./tree { Id, Tree, root }
@@ -46,6 +48,38 @@ fn close_lines(edit open: List<OpenLine>, indent: Str, line: Size) -> Id {
   open.last()?.id else root
 }
 
+// Adds the category on a line that's indented under `parent`, and returns it.
+fn add_line(edit tree: Tree, parent: Id, names: [Text]) -> Id {
+  require parent < tree.size()
+
+  // A path always starts at the top of the tree, and a single name goes below `parent`.
+  claim if succeeds {
+    leads_to(tree, if names.size > 1 { root } else { parent }, names, result)
+  }
+
+  var id = parent
+  for at, name in names {
+    invariant leads_to(tree, parent, names[..at], id)
+
+    spec before = tree
+    spec above = id
+    id = tree.find_or_add(id, name)
+    proof paths_outlast_growth(before, tree, parent, names[..at], above)
+  }
+
+  id
+}
+
+// Whether going down from `start` by these names ends at `id`.
+spec fn leads_to(tree: Tree, start: Id, names: [Text], id: Id) -> Bool {
+  decreases names.size
+
+  name = names.last() else return id == start
+  root < id < tree.size()
+    and tree.names[id] == name
+    and leads_to(tree, start, names[..names.size - 1], tree.parents[id])
+}
+
 fn read_tree(text: Str) -> Tree {
   var tree = Tree(), open = List<OpenLine>(), listed_on = Map<Id, Size>()
   for index, content in text.lines() {
@@ -57,8 +91,8 @@ fn read_tree(text: Str) -> Tree {
       fail Mistake { line, message: "there's a line break that isn't LF or CR LF" }
     }
 
-    var id = close_lines(edit open, indent, line)
-    for name in split_path(path, line) { id = tree.find_or_add(id, name) }
+    parent = close_lines(edit open, indent, line)
+    id = add_line(edit tree, parent, split_path(path, line))
     if listed_on.put(id, line) is some(first) {
       fail Mistake { line, message: "\"{tree.path(id)}\" is already on line {first}" }
     }

@@ -67,3 +67,28 @@ test "a control character or a line separator is refused, or changes nothing" (p
 test "a tab is spacing, and so is a stray line break with nothing after it" {
   expect paths("Wall\tArt\r\r\n\u{c}\n  Prints\r") == ["Wall Art", "Wall Art > Prints"]
 }
+
+// How a drawn line is indented, and how many names it holds.
+type Step = Int where 0 <= it <= 3
+type NameCount = Int where 1 <= it <= 3
+
+test "a path starts at the top, and is refused just if it's under another line" (
+  lines: [(Step, NameCount); 6],
+  margin: Step,
+) {
+  var text = "", expected = List<Text>(), open = List<Text>()
+  for index, (steps_out, count) in lines {
+    open.truncate(max(open.size - steps_out, 0))
+    names = List.filled_by(count, at => "N{index}.{at}")
+    text.add("{" ".repeat(margin + open.size)}{names.join(" > ")}\n")
+    if count > 1 and not open.is_empty() {
+      expect mistake(text).starts_with("{index + 1}: a line that's indented under another")
+      return
+    }
+
+    above = open.last_items(1).map(path => "{path} > ").join("")
+    for size in 1..=count { expected.push(above + names[..size].join(" > ")) }
+    open.push(above + names.join(" > "))
+    expect paths(text) == expected
+  }
+}
