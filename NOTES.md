@@ -30,6 +30,7 @@
 9. A collapsed section's label is blue only if its line is blue.
 10. Putting any of the invisible characters below anywhere in any input never changes the picture,
     or whether and at which line a file is refused.
+11. A path in a tree always starts at the top of that tree.
 
 ## Other rules
 
@@ -59,6 +60,8 @@
   paths still read from left to right around it.
 - A tree is refused if it's empty, lists a category twice, has a control character in a name, or has
   indentation that matches no line above. Blank lines are skipped, and there are no comments.
+- A line that's indented under another holds one name, and is refused if it holds a path. Names may
+  be indented under a path, and a file's top level may be indented, if all of it is alike.
 - A tree's lines end with LF or CR LF. Any other line break, such as a lone CR or a form feed, is
   refused if there's text after it on its line. A tab is spacing, as is a line break in a CSV cell.
 - In the links, other columns are ignored, a repeated row counts once, and a row with a blank cell

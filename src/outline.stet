@@ -1,5 +1,5 @@
-// Reads a tree from text that has a category on each line. A line goes below the one that it's
-// indented under, and may be a path, as in "Home > Kitchen".
+// Reads a tree from text that has a category on each line. A line is a name, which goes below the
+// line that it's indented under, or a path from the top, as in "Home > Kitchen".
 part proofs/outline
 
 import unicode
@@ -49,12 +49,22 @@ fn close_lines(edit open: List<OpenLine>, indent: Str, line: Size) -> Id {
 }
 
 // Adds the category on a line that's indented under `parent`, and returns it.
-fn add_line(edit tree: Tree, parent: Id, names: [Text]) -> Id {
+fn add_line(edit tree: Tree, parent: Id, names: [Text], line: Size) -> Id {
   require parent < tree.size()
 
   // A path always starts at the top of the tree, and a single name goes below `parent`.
   claim if succeeds {
     leads_to(tree, if names.size > 1 { root } else { parent }, names, result)
+  }
+
+  claim fails == (names.size > 1 and parent != root)
+
+  if names.size > 1 and parent != root {
+    fail Mistake {
+      line,
+      message: "a line that's indented under another holds one name, so line up a full path with "
+        + `the top level, or write a name's ">" as in "Size >50in"`,
+    }
   }
 
   var id = parent
@@ -92,7 +102,7 @@ fn read_tree(text: Str) -> Tree {
     }
 
     parent = close_lines(edit open, indent, line)
-    id = add_line(edit tree, parent, split_path(path, line))
+    id = add_line(edit tree, parent, split_path(path, line), line)
     if listed_on.put(id, line) is some(first) {
       fail Mistake { line, message: "\"{tree.path(id)}\" is already on line {first}" }
     }

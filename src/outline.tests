@@ -18,6 +18,11 @@ test "a path makes the sections that it passes through" {
     == ["Home", "Home > Rugs", "Toys", "Home > Kitchen", "Home > Kitchen > Pans"]
 }
 
+test "a name under another line may have a \">\" that doesn't stand alone" {
+  expect mistake("TVs\n  Size > 50in").starts_with("2: a line that's indented under another")
+  expect paths("TVs\n  Size >50in") == ["TVs", "TVs > Size >50in"]
+}
+
 test "what can't be seen in a file doesn't matter" {
   expect paths("\u{feff}Cafe\u{301}  Bar \r\n\u{a0}Ages >5\r\n")
     == ["Caf\u{e9} Bar", "Caf\u{e9} Bar > Ages >5"]
