@@ -175,3 +175,29 @@ test "a stray space before a path doesn't hide a dropped category" with scenario
     )
   })
 }
+
+test "columns that are pasted with tabs aren't read as one name" with scenarios {
+  with_tool(() => {
+    expect run_on(["Home\n  Pans\n  Pots\n", "Home\nHome\tPans\nHome\tPots\n", "old,new\n"])
+      == failure(
+        1,
+        `new:2: a name has a tab in it, so write " > " between names, or a space between words`,
+      )
+  })
+}
+
+test "tabs are spacing elsewhere, and paths may all be indented alike" with scenarios {
+  check_drawn_as(
+    [
+      "Video\t>\tTVs\n\tSize >50in\t\n\tWall Mounts\n",
+      "  Video > TVs > Size >50in\n  Video > Wall Mounts\n",
+      "old,new\nSize >50in,Size >50in\nWall\tMounts,Wall Mounts\n",
+    ],
+    [
+      "Video\n  TVs\n    Size >50in\n    Wall Mounts\n",
+      "Video\n  TVs\n    Size >50in\n  Wall Mounts\n",
+      "old,new\nSize >50in,Size >50in\nWall Mounts,Wall Mounts\n",
+    ],
+    "move: Video &gt; TVs &gt; Wall Mounts → Video &gt; Wall Mounts",
+  )
+}
