@@ -97,3 +97,30 @@ test "a path starts at the top, and is refused just if it's under another line" 
     expect paths(text) == expected
   }
 }
+
+table Gap    | text: Str {
+  space      | " "
+  no_break   | "\u{a0}"
+  tab        | "\t"
+  two_tabs   | "\t\t"
+  padded     | " \t\u{a0}"
+  blank_cell | "\t \t"
+}
+
+test "a tab is refused just if it's between two words of a name" (gaps: [Gap; 6]) {
+  words = each(["A", "b", ">", "C", "d"], ["A", ">", ">5", ">", "C"], ["A>", "b", ">5", ">", "C"])
+  var line = "{gaps[0].text}", has_tab_in_name = false
+  for at, word in words {
+    gap = gaps[at + 1].text
+    line.add("{word}{gap}")
+    if gap.has('\t') and word != ">" and words.get(at + 1) is some(next) and next != ">" {
+      has_tab_in_name = true
+    }
+  }
+
+  if has_tab_in_name {
+    expect mistake("\n{line}\n").starts_with("2: a name has a tab")
+  } else {
+    expect paths("\n{line}\n") == paths(words.join(" "))
+  }
+}
