@@ -12,9 +12,6 @@
 - **Should a cell be refused if it could also mean something else?** With "Shoes > Shoes" and
   "Shoes > Boots", the cell "Shoes" links just the first, even if the section was meant. With "Sale"
   and "Toys > Sale", the cell "Sale" is the top-level one. Neither gets a warning.
-- **Should a tree be read more strictly?** One stray space before a path puts it under the line
-  above, tab-separated names become one name, and "Size > 50in" is always a path. Each is drawn as
-  it was read. The first two could be refused, and the last needs a way to quote a name.
 
 ## Rules that must always hold
 
@@ -63,7 +60,9 @@
 - A line that's indented under another holds one name, and is refused if it holds a path. Names may
   be indented under a path, and a file's top level may be indented, if all of it is alike.
 - A tree's lines end with LF or CR LF. Any other line break, such as a lone CR or a form feed, is
-  refused if there's text after it on its line. A tab is spacing, as is a line break in a CSV cell.
+  refused if there's text after it on its line. A line break in a CSV cell is spacing.
+- A tab between two words of one name in a tree is refused. It's spacing in indentation, at a line's
+  end, beside a lone ">", and in the links.
 - In the links, other columns are ignored, a repeated row counts once, and a row with a blank cell
   links nothing. A top-level lowest category's name means that one, since it's also its path.
 - The links are refused if two columns are named "old", or two "new", whatever their case, or if a

@@ -38,6 +38,20 @@ fn is_stray_break(c: Char) -> Bool {
   c is '\u{b}' | '\u{c}' | '\r' | '\u{85}' | '\u{2028}' | '\u{2029}'
 }
 
+// A spreadsheet's columns are pasted with tabs between them. Read as spacing, one would join two
+// names, unless it's beside a lone ">".
+fn has_tab_in_name(path: Str) -> Bool {
+  var is_in_name = false
+  for column in path.split('\t') {
+    words = unicode.words(column)
+    if words.is_empty() { continue }
+    if is_in_name and words.first() != ">" { return true }
+    is_in_name = words.last() != ">"
+  }
+
+  false
+}
+
 // Closes the lines that can't be the parent of one with this indent, and returns its parent.
 fn close_lines(edit open: List<OpenLine>, indent: Str, line: Size) -> Id {
   last = open.last() else return root
@@ -99,6 +113,13 @@ fn read_tree(text: Str) -> Tree {
     (written, _) = unicode.split_suffix_where(content, c => c.is_space())
     if written.char_list().any(is_stray_break) {
       fail Mistake { line, message: "there's a line break that isn't LF or CR LF" }
+    }
+
+    if has_tab_in_name(path) {
+      fail Mistake {
+        line,
+        message: `a name has a tab in it, so write " > " between names, or a space between words`,
+      }
     }
 
     parent = close_lines(edit open, indent, line)

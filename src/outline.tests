@@ -56,7 +56,7 @@ test "a stray line break doesn't join two categories, or indent one" {
   expect mistake("Home > Rugs\n{stray}Toys > Kites\n") == expected
 }
 
-// A tab is spacing and LF ends a line. No other such character is in a name or an indent.
+// A tab may be spacing, and LF ends a line. No other such character is in a name or an indent.
 test "a control character or a line separator is refused, or changes nothing" (position: u8) {
   text = "Home\n  Wall Art\n\n  Rugs\nToys > Kites\n"
   at = Int(position) % (text.size + 1)
@@ -69,8 +69,8 @@ test "a control character or a line separator is refused, or changes nothing" (p
   }
 }
 
-test "a tab is spacing, and so is a stray line break with nothing after it" {
-  expect paths("Wall\tArt\r\r\n\u{c}\n  Prints\r") == ["Wall Art", "Wall Art > Prints"]
+test "a stray line break with nothing after it is spacing" {
+  expect paths("Wall Art\r\r\n\u{c}\n  Prints\r") == ["Wall Art", "Wall Art > Prints"]
 }
 
 // How a drawn line is indented, and how many names it holds.
