@@ -2,16 +2,7 @@
 
 ## Open questions
 
-- **Is it a rename if the section's name lives on one level up or down?** By the rule below it can
-  be. "Home > Kitchen > Cutlery" becoming "Kitchen > Tools > Cutlery" shows Home renamed to Kitchen,
-  and Kitchen to Tools. And Kitchen, put inside Home, shows as renamed to Home if half of its links
-  are splits that end directly in Home. The rule could call both of those moves.
-- **Should categories with no link count against a rename?** They don't. If Fax loses all but its
-  Cables, which go to an otherwise new Garden, then Fax is renamed to Garden and Cables is
-  unchanged. The rule could ask for over half of each section's categories, and not of its links.
-- **Should a cell be refused if it could also mean something else?** With "Shoes > Shoes" and
-  "Shoes > Boots", the cell "Shoes" links just the first, even if the section was meant. With "Sale"
-  and "Toys > Sale", the cell "Sale" is the top-level one. Neither gets a warning.
+None.
 
 ## Rules that must always hold
 
@@ -35,6 +26,8 @@
   name. Failing that, it's a rename if they share over half of the links of each, at least half of
   the shared links keep their depth, and neither has a namesake there. So what goes from "Sale" to
   "Outlet" has moved if "Sale" is still there.
+- That holds even where a section's name lives on a level up or down, and categories with no link
+  don't count against a rename.
 - A link keeps its depth if its old and new paths have the same number of names.
 - A move is a change of parent, where a renamed section is the same parent.
 - A link of a split or a merge has that color, even if it also moves or keeps its name.
@@ -64,7 +57,9 @@
 - A tab between two words of one name in a tree is refused. It's spacing in indentation, at a line's
   end, beside a lone ">", and in the links.
 - In the links, other columns are ignored, a repeated row counts once, and a row with a blank cell
-  links nothing. A top-level lowest category's name means that one, since it's also its path.
+  links nothing.
+- A cell means the lowest category with that path, or else the only one with that name, with no
+  warning. It never means a section. A top-level category's name is also its path.
 - The links are refused if two columns are named "old", or two "new", whatever their case, or if a
   row has more or fewer cells than the header.
 - `-o` may not name one of the inputs.

@@ -450,6 +450,11 @@ test "a section is renamed even if one inside it has its old name" {
   expect link_titles(svg) == ["rename: Shoes → Footwear"]
 }
 
+test "one link makes two sections a rename if it's the only link of each" {
+  plan = sample("Fax > Cables; Fax > Toner", "Garden > Cables; Garden > Pots", "Cables,Cables")
+  expect blue_labels(drawn(plan)) == ["Fax", "Garden"]
+}
+
 test "grouping categories, or undoing that, moves them and renames nothing" (
   seed: u32,
   steps: Steps,
