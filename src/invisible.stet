@@ -16,6 +16,24 @@ pub spec fn look_alike(a: Str, b: Str) -> Bool {
 
 pub fn without_invisible(text: Str) -> Text {
   claim result.char_list() == text.char_list().filter(c => not is_invisible(c))
+  claim never panics
 
-  Text.from_chars(text.char_list().filter(c => not is_invisible(c)))
+  var kept = ""
+  kept.reserve(text.size)
+  for c in text.chars {
+    invariant kept.size + _rest.size <= text.size
+    invariant kept.char_list() + _rest.char_list().filter(r => not is_invisible(r))
+      == text.char_list().filter(r => not is_invisible(r))
+
+    if not is_invisible(c) { kept.push_char(c) }
+  }
+
+  kept
+}
+
+pub proof fn look_alikes_become_equal(a: Str, b: Str) {
+  require look_alike(a, b)
+  claim without_invisible(a) == without_invisible(b)
+
+  utf8_back(without_invisible(a), without_invisible(b))
 }

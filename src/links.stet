@@ -1,6 +1,6 @@
 // Reads the links from CSV, whose columns "old" and "new" each name a leaf.
 import csv
-import ./invisible { look_alike, without_invisible }
+import ./invisible { look_alike, look_alikes_become_equal, without_invisible }
 import ./outline { Mistake, split_path }
 import ./plan { Link, Plan }
 import ./tree { Id, Tree, root }
@@ -98,4 +98,6 @@ pub proof fn invisible_characters_change_no_links(a: Str, b: Str, old_tree: Tree
   claim if parse(a, old_tree, new_tree) fails mistake {
     parse(b, old_tree, new_tree) fails other and other == mistake
   }
+
+  look_alikes_become_equal(a, b)
 }

@@ -3,7 +3,7 @@
 part proofs/outline
 
 import unicode
-import ./invisible { look_alike, without_invisible }
+import ./invisible { look_alike, look_alikes_become_equal, without_invisible }
 import ./tree { Id, Tree, root }
 
 // What's wrong with a line of an input file.
@@ -141,4 +141,6 @@ pub proof fn invisible_characters_change_no_tree(a: Str, b: Str) {
   require look_alike(a, b)
   claim if parse(a) returns tree { identical(parse(b), tree) }
   claim if parse(a) fails mistake { parse(b) fails other and other == mistake }
+
+  look_alikes_become_equal(a, b)
 }
