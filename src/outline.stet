@@ -83,6 +83,7 @@ fn add_line(edit tree: Tree, parent: Id, names: [Text], line: Size) -> Id {
 
   var id = parent
   for at, name in names {
+    // The names so far lead to `id`, and they still do once the tree has grown.
     invariant leads_to(tree, parent, names[..at], id)
 
     spec before = tree
