@@ -7,18 +7,21 @@ None.
 ## Rules that must always hold
 
 1. Reordering never changes a category's parent.
-2. A section collapses only when its structure and links match one for one on both sides.
-3. Every old category with no destination stays visible.
-4. The reported crossing count is exact.
+2. A section collapses only when its structure and links match one for one on both sides, in the
+   whole plan, and all of it is shown.
+3. Every old category with no destination appears exactly once, in the tree or in the list below it.
+4. The reported crossing count is exact for the picture that's drawn.
 5. Untangling never leaves more crossings than the files' own order has.
-6. Every link is drawn in the color of what happened to it, unless it's in a collapsed section.
-7. Every link is in exactly one line, and every line stands for at least one link.
+6. Every shown link is drawn in the color of what happened to it, unless it's in a collapsed section.
+7. Every shown link is in exactly one line, and every line stands for at least one shown link.
 8. A section that's only put inside a new one, or only lifted out of one, is never shown or counted
    as renamed.
 9. A collapsed section's label is blue only if its line is blue.
 10. Putting any of the invisible characters below anywhere in any input never changes the picture,
     or whether and at which line a file is refused.
 11. A path in a tree always starts at the top of that tree.
+12. A department's picture never disagrees with the whole plan: every category shown has all of its
+    links, each as the same kind of change.
 
 ## Other rules
 
@@ -35,9 +38,11 @@ None.
   rename. A rename inside a section keeps it open.
 - The crossings counted are those in the picture. A collapsed section has one line, however many
   links it stands for, and lines that only share an end don't cross.
-- The legend counts the whole plan, collapsed or not. A split or a merge counts once, a renamed
-  section is one rename, and a moved section is a move for each lowest category in it.
-- The captions' "categories", and a collapsed section's "inside", count lowest categories.
+- The legend and the captions count what's shown, collapsed or not. A split or a merge counts once,
+  a renamed section is one rename if either of its names is drawn, and a moved section is a move for
+  each lowest category in it.
+- The captions' "categories", a collapsed section's "inside" and a partly shown one's "2 of 14
+  shown" count lowest categories.
 - The same files always give the same picture. Branches keep the files' order unless another is
   found with fewer crossings, and the old tree turns first.
 - The diagram's size limits the search, which stops there even if it's still removing crossings.
@@ -63,3 +68,14 @@ None.
 - The links are refused if two columns are named "old", or two "new", whatever their case, or if a
   row has more or fewer cells than the header.
 - `-o` may not name one of the inputs.
+- A PATH of `--only` is read like a line of a tree, so it's a full path, spacing and invisible
+  characters are ignored, and a tab in a name or a line break before more text is refused.
+- A PATH picks its category in each tree that has it, as a section or a lowest category. A picked
+  section also picks the same section, as above, in the other tree. Being picked spreads no further:
+  a section that's only drawn because a link reaches into it shows just what's linked.
+- The picture names each PATH once, in the order given, with its spacing tidied.
+- "No destination elsewhere" is in the order of the old tree's rows with `--keep-order`, so a
+  section's categories stay together even if its file lists them apart.
+- With `--only`, standard error's line always ends as in "; showing 1 of 1,200 old categories and 0
+  of 1 new", and the captions always say "of", even if everything is shown.
+- The files are read before any PATH, so a mistake in one exits with 1 even if a PATH is wrong too.
