@@ -52,6 +52,21 @@ fn has_tab_in_name(path: Str) -> Bool {
   false
 }
 
+// Refuses a line whose spacing would hide where a name or a category ends.
+fn check_spacing(content: Str, line: Size) {
+  (written, _) = unicode.split_suffix_where(content, c => c.is_space())
+  if written.char_list().any(is_stray_break) {
+    fail Mistake { line, message: "there's a line break that isn't LF or CR LF" }
+  }
+
+  if has_tab_in_name(written) {
+    fail Mistake {
+      line,
+      message: `a name has a tab in it, so write " > " between names, or a space between words`,
+    }
+  }
+}
+
 // Closes the lines that can't be the parent of one with this indent, and returns its parent.
 fn close_lines(edit open: List<OpenLine>, indent: Str, line: Size) -> Id {
   last = open.last() else return root
@@ -111,18 +126,7 @@ fn read_tree(text: Str) -> Tree {
     line = index + 1
     (indent, path) = unicode.split_prefix_where(content, c => c.is_space())
     if path.is_empty() { continue }
-    (written, _) = unicode.split_suffix_where(content, c => c.is_space())
-    if written.char_list().any(is_stray_break) {
-      fail Mistake { line, message: "there's a line break that isn't LF or CR LF" }
-    }
-
-    if has_tab_in_name(path) {
-      fail Mistake {
-        line,
-        message: `a name has a tab in it, so write " > " between names, or a space between words`,
-      }
-    }
-
+    check_spacing(content, line)
     parent = close_lines(edit open, indent, line)
     id = add_line(edit tree, parent, split_path(path, line), line)
     if listed_on.put(id, line) is some(first) {
@@ -137,6 +141,19 @@ fn read_tree(text: Str) -> Tree {
 }
 
 pub fn parse(text: Str) -> Tree { read_tree(without_invisible(text)) }
+
+// Reads one path by itself, as it would be read on a line of a tree.
+pub fn parse_path(text: Str) -> List<Text> {
+  visible = without_invisible(text)
+  (path, _) = unicode.split_suffix_where(visible, c => c.is_space())
+  if path.is_empty() { fail Mistake { line: 1, message: "it's blank" } }
+  if path.has('\n') {
+    fail Mistake { line: 1, message: "it has a line break in it" }
+  }
+
+  check_spacing(path, 1)
+  split_path(path, 1)
+}
 
 pub proof fn invisible_characters_change_no_tree(a: Str, b: Str) {
   require look_alike(a, b)
