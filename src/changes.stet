@@ -12,7 +12,7 @@ pub type Change = unchanged | rename | move | split | merge | split_and_merge
 
 // The sections that stayed in their place, perhaps under a new name. A link between the children
 // of two such counterparts is no move, however much their paths differ.
-pub type Counterparts { of_old: Map<Id, Id> }
+pub type Counterparts { pub readonly of_old: Map<Id, Id> }
 
 // Two sections are counterparts if their parents are, and they have the same name. Failing that,
 // they are if they share most of their links, at least half of those keep their depth, and neither

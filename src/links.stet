@@ -3,7 +3,7 @@ import csv
 import ./invisible { look_alike, look_alikes_become_equal, without_invisible }
 import ./outline { Mistake, split_path }
 import ./plan { Link, Plan }
-import ./tree { Id, Tree, root }
+import ./tree { Id, Tree }
 
 // Finds a tree's leaves by what a cell may call them.
 type Directory { label: Str, tree: read Tree, leaves_named: Map<Text, List<Id>> }
@@ -17,17 +17,11 @@ fn Directory.new(label: Str, tree: Tree) -> Directory {
   Directory { label, tree, leaves_named }
 }
 
-fn Directory.at_path(self, names: [Text]) -> Id? {
-  var id = root
-  for name in names { id = try @tree.child_named(id, name) }
-  id
-}
-
 // A cell holds a leaf's full path, or its name if no other leaf has that. A blank one gives none.
 fn Directory.leaf(self, cell: Str, line: Size) -> Id? {
   if cell.char_list().all(c => c.is_space()) { return none }
   names = split_path(cell, line)
-  found = @at_path(names)
+  found = @tree.at_path(names)
   if found is some(id) and @tree.is_leaf(id) { return id }
 
   path = names.join(" > ")

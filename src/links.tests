@@ -1,3 +1,5 @@
+import ./tree { root }
+
 const old_text = """
   Home
     Pots, Pans

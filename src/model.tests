@@ -53,6 +53,41 @@ pub fn renamed_sections(files: Files) -> List<(Text, Text)> {
   pairs
 }
 
+fn is_picked(leaf: [Text], picks: [Names]) -> Bool {
+  picks.any(pick => leaf == pick or is_inside(leaf, pick))
+}
+
+// Returns the lowest categories and the links that are shown for these paths of --only, if any.
+pub fn shown(files: Files, only: [Text]) -> Files {
+  if only.is_empty() { return files }
+  named: List<Names> = only.map(path => path.split_text(" > ").map(word => "{word}"))
+  var old_picks = copy named, new_picks = copy named
+  for was in sections(files.old_leaves) {
+    for now in sections(files.new_leaves) {
+      if (named.has(was) or named.has(now)) and is_same_section(files, was, now) {
+        old_picks.push(was)
+        new_picks.push(now)
+      }
+    }
+  }
+
+  // No chain of links is longer than all of them.
+  for _ in files.rows {
+    for (from, to) in files.rows {
+      if is_picked(from, old_picks) or is_picked(to, new_picks) {
+        old_picks.push_unique(from)
+        new_picks.push_unique(to)
+      }
+    }
+  }
+
+  Files {
+    old_leaves: files.old_leaves.filter(leaf => is_picked(leaf, old_picks)),
+    new_leaves: files.new_leaves.filter(leaf => is_picked(leaf, new_picks)),
+    rows: files.rows.filter(((from, _)) => is_picked(from, old_picks)),
+  }
+}
+
 pub fn change(files: Files, from: Names, to: Names) -> Change {
   splits = files.rows.any(row => row.0 == from and row.1 != to)
   merges = files.rows.any(row => row.1 == to and row.0 != from)

@@ -104,6 +104,16 @@ pub fn random_files(seed: u32) -> List<Files> {
     + List.filled_by(6, at => crowded(seed *% 6 +% u32(at)))
 }
 
+// Draws one or two paths for --only, each of a section or a leaf in either tree.
+pub fn Files.random_paths(self, seed: u32) -> List<Text> {
+  var rng = random.new(u64(seed))
+  leaves = @old_leaves + @new_leaves
+  List.filled_by(1 + rng.below(2), _ => {
+    leaf = leaves[rng.below(leaves.size)]
+    leaf[..1 + rng.below(leaf.size)].join(" > ")
+  })
+}
+
 // Puts some of the categories in one place, untouched, inside a new section, and changes nothing
 // else. The new section may have the name of one that goes into it.
 pub fn grouped(seed: u32) -> Files {

@@ -68,6 +68,13 @@ pub fn Tree.child_named(self, parent: Id, name: Str) -> Id? {
   @by_name.get((parent, name))
 }
 
+// Finds a category by the names from the top-level one down to it.
+pub fn Tree.at_path(self, names: [Text]) -> Id? {
+  var id = root
+  for name in names { id = try @child_named(id, name) }
+  id
+}
+
 // Returns the child of `parent` that has this name, and adds it first if there's none.
 pub fn Tree.find_or_add(edit self, parent: Id, name: Str) -> Id {
   require parent < @names.size
