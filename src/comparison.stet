@@ -2,32 +2,36 @@
 import ./crossings { crossing_pairs }
 import ./diagram { Diagram, dropped_leaves_have_rows, reordering_keeps_the_links }
 import ./plan { Plan }
+import ./scope { Scope }
 import ./twins { Twins, find_twins, no_twins }
 import ./untangle { untangle }
 
 pub data Steps { collapse: Bool = true, untangle: Bool = true }
 
 pub type Comparison {
+  pub readonly scope: Scope,
   pub readonly twins: Twins,
   pub readonly diagram: Diagram,
   pub readonly crossings: Int,
   pub readonly crossings_at_first: Int,  // with the same sections collapsed, in the files' order
 }
 
-pub fn compare(plan: Plan, steps: Steps) -> Comparison {
-  // Each category has just its own children under it, unless it's collapsed and matches its twin.
-  claim result.diagram.shows(plan, result.twins) and result.twins.is_sound(plan)
+pub fn compare(plan: Plan, scope: Scope, steps: Steps) -> Comparison {
+  proved require scope.is_of(plan)
+  claim result.scope == scope
 
-  // Both sides collapse alike. Every section that matches does, unless none may.
+  // Each category has just its own shown children under it, unless it's collapsed. Then it matches
+  // its twin in the whole plan, and all of both is shown.
+  claim result.diagram.shows(plan, scope, result.twins)
+  claim result.twins.is_sound(plan) and result.twins.are_shown(plan, scope)
+
+  // Both sides collapse alike. Every section that matches and is all shown does, unless none may.
   claim result.twins.is_paired(plan)
-  claim if steps.collapse { result.twins.is_complete(plan) }
+  claim if steps.collapse { result.twins.is_complete(plan, scope) }
   claim if not steps.collapse { result.twins.of_old.all(twin => twin is none) }
 
   // Without untangling, the order is the files' own.
-  claim if not steps.untangle {
-    result.diagram.left.keeps_order_of(plan.old_tree)
-      and result.diagram.right.keeps_order_of(plan.new_tree)
-  }
+  claim if not steps.untangle { result.diagram.keeps_order_of(plan, scope) }
 
   // Each visible leaf or collapsed section has one row, and each section's rows stay together.
   claim if result.diagram.left.rows() returns rows {
@@ -38,38 +42,39 @@ pub fn compare(plan: Plan, steps: Steps) -> Comparison {
     result.diagram.right.has_rows(plan.new_tree, rows)
   }
 
-  // No link is lost, doubled or sent to the wrong category, and no line is made up.
-  claim result.diagram.is_of(plan) and result.diagram.carries(plan)
+  // No shown link is lost, doubled or sent to the wrong category, and no line is made up.
+  claim result.diagram.is_of(plan) and result.diagram.carries(plan, scope)
 
-  // Each old leaf that no link starts from has a row.
+  // Each old leaf that no link starts from has a row, if it's shown.
   claim if result.diagram.left.rows() returns rows {
     every id in 0..plan.old_tree.size() {
       if plan.old_tree.is_leaf(id) and not plan.links.any(link => link.source == id) {
-        rows.has(id)
+        if scope.in_old[id] { rows.has(id) }
       }
     }
   }
 
   // Both counts are exact, and untangling adds no crossings.
   claim result.crossings == crossing_pairs(result.diagram.lines())
-  claim result.crossings_at_first == crossing_pairs(Diagram(plan, result.twins).lines())
+  claim result.crossings_at_first == crossing_pairs(Diagram(plan, scope, result.twins).lines())
   claim result.crossings <= result.crossings_at_first
 
-  twins = if steps.collapse { find_twins(plan) } else { no_twins(plan) }
-  start = Diagram(plan, twins)
+  twins = if steps.collapse { find_twins(plan, scope) } else { no_twins(plan) }
+  start = Diagram(plan, scope, twins)
   diagram = if steps.untangle { untangle(start) } else { copy start }
-  proof reordering_keeps_the_links(plan, start, diagram)
-  prove every id in 0..plan.old_tree.size() {
+  proof reordering_keeps_the_links(plan, scope, start, diagram)
+  prove every id in 1..plan.old_tree.size() {
     if plan.old_tree.is_leaf(id) and not plan.links.any(link => link.source == id) {
-      if diagram.left.rows() returns rows { rows.has(id) }
+      diagram.left.has_row(plan.old_tree, id) == scope.in_old[id]
     }
   } by {
-    dropped_leaves_have_rows(plan, twins, diagram, id)
+    dropped_leaves_have_rows(plan, scope, twins, diagram, id)
   }
 
   Comparison {
     crossings: diagram.crossings(),
     crossings_at_first: start.crossings(),
+    scope,
     twins,
     diagram,
   }

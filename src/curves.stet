@@ -4,6 +4,7 @@ import ./crossings { Line, crossing_pairs }
 import ./diagram { Diagram }
 import ./layout { Layout, Wing }
 import ./plan { Link, Plan }
+import ./scope { Scope }
 import ./tree { Id }
 
 pub data Curve { link: Link, change: Change, heights: Line }
@@ -30,11 +31,12 @@ pub spec fn crossing_curves(curves: [Curve]) -> Int {
 // Lists the curves in the order that they're painted, with the unchanged ones underneath.
 pub fn find_curves(
   plan: Plan,
+  scope: ProofOnly<Scope>,
   diagram: Diagram,
   layout: Layout,
   counterparts: Counterparts,
 ) -> List<Curve> {
-  proved require diagram.carries(plan) and counterparts.are_of(plan)
+  proved require diagram.carries(plan, scope) and counterparts.are_of(plan)
   claim are_curves_of(plan, diagram, layout, result)
 
   curves = diagram.links.map(link => Curve {

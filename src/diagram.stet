@@ -3,28 +3,33 @@ part proofs/diagram
 
 import ./crossings { Line, count_crossings, crossing_pairs }
 import ./plan { Link, Plan }
+import ./scope { Scope }
 import ./tree { Id, Tree, containing_is_transitive, leaves_contain_nothing, root, sections_nest }
 import ./twins { Twins, matches }
 import ./view { View }
 
 pub data Diagram { left: View, right: View, links: List<Link> }
 
-// Shows both trees in their files' order. One line joins a collapsed section to its twin.
-pub fn Diagram.new(plan: Plan, twins: Twins) -> Diagram {
-  claim result.shows(plan, twins)
-  claim result.left.keeps_order_of(plan.old_tree) and result.right.keeps_order_of(plan.new_tree)
-  claim if twins.is_paired(plan) { result.carries(plan) }
+// Shows the scope in its files' order. One line joins a collapsed section to its twin.
+pub fn Diagram.new(plan: Plan, scope: Scope, twins: Twins) -> Diagram {
+  claim result.shows(plan, scope, twins) and result.is_of(plan)
+  claim result.keeps_order_of(plan, scope)
+  claim if fits(plan, scope, twins) { result.carries(plan, scope) }
 
-  left = View(plan.old_tree, twins.of_old)
+  left = View(plan.old_tree, scope.in_old, twins.of_old)
   rows = left.rows()
   diagram = Diagram {
     left,
-    right: View(plan.new_tree, twins.of_new),
+    right: View(plan.new_tree, scope.in_new, twins.of_new),
     links: links_from(plan, twins, rows),
   }
 
-  proof if twins.is_paired(plan) { rows_carry_the_links(plan, twins, diagram, rows) }
+  proof if fits(plan, scope, twins) { rows_carry_the_links(plan, scope, twins, diagram, rows) }
   diagram
+}
+
+spec fn fits(plan: Plan, scope: Scope, twins: Twins) -> Bool {
+  scope.is_of(plan) and twins.is_paired(plan) and twins.are_shown(plan, scope)
 }
 
 fn links_from(plan: Plan, twins: Twins, rows: [Id]) -> List<Link> {
@@ -50,12 +55,14 @@ pub spec fn stands_for(plan: Plan, line: Link, link: Link) -> Bool {
     and plan.new_tree.contains(line.target, link.target)
 }
 
-// Each of the plan's links is in exactly one line. Each line joins two rows and stands for a link,
-// which is the line itself unless it joins two matching sections.
-pub spec fn Diagram.carries(self, plan: Plan) -> Bool {
+// Each shown link is in exactly one line, and the others are in none. Each line joins two rows and
+// stands for a link, which is the line itself unless it joins two matching sections.
+pub spec fn Diagram.carries(self, plan: Plan, scope: Scope) -> Bool {
   opaque
 
-  (every link in plan.links { @links.count(line => stands_for(plan, line, link)) == 1 })
+  (every link in plan.links {
+    @links.count(line => stands_for(plan, line, link)) == Int(scope.has_link(link))
+  })
     and every line in @links {
       line.source != root
         and @left.has_row(plan.old_tree, line.source)
@@ -65,8 +72,14 @@ pub spec fn Diagram.carries(self, plan: Plan) -> Bool {
     }
 }
 
-pub spec fn Diagram.shows(self, plan: Plan, twins: Twins) -> Bool {
-  @left.shows(plan.old_tree, twins.of_old) and @right.shows(plan.new_tree, twins.of_new)
+pub spec fn Diagram.shows(self, plan: Plan, scope: Scope, twins: Twins) -> Bool {
+  @left.shows(plan.old_tree, scope.in_old, twins.of_old)
+    and @right.shows(plan.new_tree, scope.in_new, twins.of_new)
+}
+
+pub spec fn Diagram.keeps_order_of(self, plan: Plan, scope: Scope) -> Bool {
+  @left.keeps_order_of(plan.old_tree, scope.in_old)
+    and @right.keeps_order_of(plan.new_tree, scope.in_new)
 }
 
 pub spec fn Diagram.is_of(self, plan: Plan) -> Bool {
@@ -99,28 +112,33 @@ pub fn Diagram.crossings(self) -> Int {
   count_crossings(@lines())
 }
 
-// A leaf that no link starts from has a row of its own, however the trees are collapsed and turned.
-pub proof fn dropped_leaves_have_rows(plan: Plan, twins: Twins, diagram: Diagram, id: Id) {
-  require twins.is_sound(plan), diagram.shows(plan, twins)
-  require id < plan.old_tree.size(), plan.old_tree.is_leaf(id)
+// A leaf that no link starts from has a row of its own just if it's shown, however the trees are
+// collapsed and turned.
+pub proof fn dropped_leaves_have_rows(
+  plan: Plan,
+  scope: Scope,
+  twins: Twins,
+  diagram: Diagram,
+  id: Id,
+) {
+  require scope.is_of(plan), twins.is_sound(plan), diagram.shows(plan, scope, twins)
+  require root < id < plan.old_tree.size(), plan.old_tree.is_leaf(id)
   require every link in plan.links { link.source != id }
-  claim if diagram.left.rows() returns rows { rows.has(id) }
+  claim diagram.left.has_row(plan.old_tree, id) == scope.in_old[id]
 
-  if diagram.left.visible() returns visible {
-    unmatched_is_visible(plan, twins, diagram.left, visible, id)
-  }
+  if scope.in_old[id] { unmatched_is_visible(plan, scope, twins, diagram.left, id) }
 }
 
 // The sections above an unmatched category are unmatched too, so none of them collapses.
-proof fn unmatched_is_visible(plan: Plan, twins: Twins, left: View, visible: [Id], id: Id) {
-  require twins.is_sound(plan), left.shows(plan.old_tree, twins.of_old), left.reaches(visible)
-  require id < plan.old_tree.size()
+proof fn unmatched_is_visible(plan: Plan, scope: Scope, twins: Twins, left: View, id: Id) {
+  require scope.is_of(plan), twins.is_sound(plan)
+  require left.shows(plan.old_tree, scope.in_old, twins.of_old)
+  require id < plan.old_tree.size(), scope.in_old[id]
   require every target: Id { not matches(plan, id, target) }
-  claim visible.has(id)
+  claim left.is_visible(plan.old_tree, id)
   decreases id
 
   if id != root {
-    parent = plan.old_tree.parents[id]
-    unmatched_is_visible(plan, twins, left, visible, parent)
+    unmatched_is_visible(plan, scope, twins, left, plan.old_tree.parents[id])
   }
 }

@@ -7,19 +7,19 @@ fn left_rows(plan: Plan, diagram: Diagram) -> List<Text> {
 
 test "a collapsed section has one row and one line" {
   plan = sample("A > B > a; A > b; C > c; C > d", "C > c; A > b; A > B > a", "a,a; b,b; c,c")
-  collapsed = Diagram(plan, find_twins(plan))
+  collapsed = Diagram(plan, Scope.whole(plan), find_twins(plan, Scope.whole(plan)))
   expect left_rows(plan, collapsed) == ["A", "C > c", "C > d"]
   expect collapsed.lines() == [Line { left: 0, right: 1 }, Line { left: 1, right: 0 }]
   expect collapsed.crossings() == 1
 
-  expanded = Diagram(plan, no_twins(plan))
+  expanded = Diagram(plan, Scope.whole(plan), no_twins(plan))
   expect left_rows(plan, expanded) == ["A > B > a", "A > b", "C > c", "C > d"]
   expect expanded.crossings() == 3
 }
 
 test "each link is drawn once, or is inside the two ends of one line" (seed: u32) {
   plan = random_plan(seed)
-  diagram = Diagram(plan, find_twins(plan))
+  diagram = Diagram(plan, Scope.whole(plan), find_twins(plan, Scope.whole(plan)))
   expect diagram.lines().size == diagram.links.size
   for link in plan.links {
     sources = plan.old_tree.lineage(link.source)

@@ -1,7 +1,10 @@
 import ./samples { random_plan, sample }
+import ./scope { Scope }
 import ./twins { find_twins }
 
-fn lay_out(plan: Plan) -> Layout { Layout(plan, Diagram(plan, find_twins(plan))) }
+fn lay_out(plan: Plan) -> Layout {
+  Layout(plan, Diagram(plan, Scope.whole(plan), find_twins(plan, Scope.whole(plan))))
+}
 
 fn notes(tree: Tree, wing: Wing) -> List<Text> {
   wing.labels.filter_map((id, label) => {

@@ -10,6 +10,7 @@ import ./links
 import ./outline { Mistake }
 import ./picture
 import ./plan { Plan }
+import ./scope { Scope }
 
 // Draws a store's old and new category trees face to face, with their links untangled.
 data Options {
@@ -54,8 +55,11 @@ fn write_picture(options: Options, svg: Str) {
 
 fn run(options: Options) {
   plan = read_plan(options)
-  comparison =
-    compare(plan, Steps { collapse: not options.expand, untangle: not options.keep_order })
+  comparison = compare(plan, Scope.whole(plan), Steps {
+    collapse: not options.expand,
+    untangle: not options.keep_order,
+  })
+
   write_picture(options, picture.draw(plan, comparison)) catch io.Error(e) {
     fail Failure { exit_code: 3, message: "can't write the picture: {e}" }
   }

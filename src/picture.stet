@@ -38,7 +38,8 @@ fn Half.name(self, id: Id) -> Text { isolate(@tree.names[id]) }
 fn Half.path(self, id: Id) -> Text { @tree.lineage(id).map(at => @name(at)).join(" > ") }
 
 pub fn draw(plan: Plan, comparison: Comparison) -> Text {
-  proved require comparison.diagram.is_of(plan) and comparison.diagram.carries(plan)
+  proved require comparison.diagram.is_of(plan)
+    and comparison.diagram.carries(plan, comparison.scope)
   proved require if comparison.diagram.lines() returns lines {
     comparison.crossings == crossing_pairs(lines)
   }
@@ -71,7 +72,7 @@ pub fn draw(plan: Plan, comparison: Comparison) -> Text {
     unlinked: :plain,
   }
 
-  curves = find_curves(plan, comparison.diagram, layout, counterparts)
+  curves = find_curves(plan, proof_only(comparison.scope), comparison.diagram, layout, counterparts)
   proof curves_cross_as_lines_do(plan, comparison.diagram, layout, curves)
   links =
     draw_links(left, right, curves, proof_only(plan), proof_only(comparison), proof_only(layout))

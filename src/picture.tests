@@ -3,6 +3,7 @@ import unicode
 import ./comparison { Steps, compare }
 import ./model
 import ./samples { Files, grouped, random_files, random_plan, sample }
+import ./scope { Scope }
 
 // A category or a link, with the numbers of its first path.
 type Shape { title: Text, numbers: List<Int>, source: Text }
@@ -37,11 +38,13 @@ fn titled(shapes: [Shape], title: Str) -> Shape {
   only
 }
 
-fn drawn(plan: Plan, steps: Steps = Steps {}) -> Text { draw(plan, compare(plan, steps)) }
+fn drawn(plan: Plan, steps: Steps = Steps {}) -> Text {
+  draw(plan, compare(plan, Scope.whole(plan), steps))
+}
 
 test "the count is that of the curves that cross" (seed: u32, steps: Steps) {
   plan = random_plan(seed)
-  comparison = compare(plan, steps)
+  comparison = compare(plan, Scope.whole(plan), steps)
   svg = draw(plan, comparison)
   curves = shapes(svg, "links")
   var crossings = 0

@@ -26,6 +26,19 @@ spec fn cuts_no_link(plan: Plan, in_old: [Bool], in_new: [Bool]) -> Bool {
     and every link in plan.links { in_old[link.source] == in_new[link.target] }
 }
 
+// Whether this category and everything under it are shown.
+pub spec fn is_all_shown(tree: Tree, shown: [Bool], id: Id) -> Bool {
+  decreases tree.size() - id
+
+  id < tree.size() == shown.size
+    and shown[id]
+    and every child in tree.children[id] { is_all_shown(tree, shown, child) }
+}
+
+pub spec fn Scope.has_link(self, link: Link) -> Bool {
+  @in_old.get(link.source) == true or @in_new.get(link.target) == true
+}
+
 pub fn Scope.whole(plan: Plan) -> Scope {
   claim result.is_of(plan)
   claim result.in_old.all(is_shown => is_shown) and result.in_new.all(is_shown => is_shown)

@@ -2,9 +2,10 @@
 part proofs/twins
 
 import ./plan { Link, Plan }
+import ./scope { Scope, is_all_shown }
 import ./tree { Id, root }
 
-// Each category's match in the other tree, if it has one.
+// Each category's match in the other tree, if it has one and all of both is shown.
 pub data Twins { of_old: List<Id?>, of_new: List<Id?> }
 
 // Two leaves match if they're linked to each other and to nothing else. Two sections match if each
@@ -45,13 +46,31 @@ pub spec fn Twins.is_sound(self, plan: Plan) -> Bool {
     }
 }
 
-// Any two categories that match are twins.
-pub spec fn Twins.is_complete(self, plan: Plan) -> Bool { @is_complete_from(plan, 1) }
+// All of each category that has a twin is shown.
+pub spec fn Twins.are_shown(self, plan: Plan, scope: Scope) -> Bool {
+  (every source, twin in @of_old {
+    if twin is not none { is_all_shown(plan.old_tree, scope.in_old, source) }
+  })
+    and every target, twin in @of_new {
+      if twin is not none { is_all_shown(plan.new_tree, scope.in_new, target) }
+    }
+}
 
-pub spec fn Twins.is_complete_from(self, plan: Plan, first: Int) -> Bool {
+spec fn is_shown_match(plan: Plan, scope: Scope, source: Id, target: Id) -> Bool {
+  matches(plan, source, target)
+    and is_all_shown(plan.old_tree, scope.in_old, source)
+    and is_all_shown(plan.new_tree, scope.in_new, target)
+}
+
+// Any two categories that match are twins, if all of them is shown.
+pub spec fn Twins.is_complete(self, plan: Plan, scope: Scope) -> Bool {
+  @is_complete_from(plan, scope, 1)
+}
+
+pub spec fn Twins.is_complete_from(self, plan: Plan, scope: Scope, first: Int) -> Bool {
   every source in max(first, 1)..plan.old_tree.size() {
     every target in 1..plan.new_tree.size() {
-      if matches(plan, source, target) {
+      if is_shown_match(plan, scope, source, target) {
         @of_old.get(source) == some(some(target)) and @of_new.get(target) == some(some(source))
       }
     }
@@ -102,20 +121,26 @@ pub fn no_twins(plan: Plan) -> Twins {
   }
 }
 
-pub fn find_twins(plan: Plan) -> Twins {
-  claim result.is_sound(plan) and result.is_complete(plan)
-  claim result.is_paired(plan)
+pub fn find_twins(plan: Plan, scope: Scope) -> Twins {
+  proved require scope.is_of(plan)
+  claim result.is_sound(plan) and result.is_complete(plan, scope)
+  claim result.is_paired(plan) and result.are_shown(plan, scope)
 
   // This reaches children before their parents.
   var twins = no_twins(plan)
   for source in reverse 1..plan.old_tree.size() {
     // The categories that are done have every match that there is, and no false one.
-    invariant twins.is_sound(plan) and twins.spares_roots() and twins.is_complete_from(plan, source)
+    invariant twins.is_sound(plan)
+      and twins.spares_roots()
+      and twins.is_complete_from(plan, scope, source)
+    invariant twins.are_shown(plan, scope)
 
+    // A leaf that isn't shown gets no twin, and so neither does any section above it.
+    if not scope.in_old[source] { continue }
     twin = if plan.old_tree.is_leaf(source) {
       leaf_twin(plan, source)
     } else {
-      section_twin(plan, twins, source)
+      section_twin(plan, proof_only(scope), twins, source)
     }
 
     if twin is some(target) {
@@ -130,7 +155,7 @@ pub fn find_twins(plan: Plan) -> Twins {
     }
   }
 
-  proof complete_twins_are_paired(plan, twins)
+  proof complete_twins_are_paired(plan, scope, twins)
   twins
 }
 
@@ -146,16 +171,20 @@ fn leaf_twin(plan: Plan, source: Id) -> Id? {
 }
 
 // The only candidate is the section that the first child went to.
-fn section_twin(plan: Plan, twins: Twins, source: Id) -> Id? {
-  proved require twins.is_sound(plan) and twins.is_complete_from(plan, source + 1)
-  claim if result is some(target) { target != root and matches(plan, source, target) }
+fn section_twin(plan: Plan, scope: ProofOnly<Scope>, twins: Twins, source: Id) -> Id? {
+  proved require twins.is_sound(plan) and twins.is_complete_from(plan, scope, source + 1)
+  proved require scope.is_of(plan) and twins.are_shown(plan, scope)
+  claim if result is some(target) {
+    target != root and is_shown_match(plan, scope, source, target)
+  }
+
   claim every target in 1..plan.new_tree.size() {
-    if matches(plan, source, target) { result == target }
+    if is_shown_match(plan, scope, source, target) { result == target }
   }
 
   old_tree = plan.old_tree
   new_tree = plan.new_tree
-  proof children_have_twins(plan, twins, source)
+  proof children_have_twins(plan, scope, twins, source)
   candidate = new_tree.parents[try twins.of_old[old_tree.children[source][0]]]
   if candidate == root { return none }
 

@@ -3,7 +3,7 @@ import ./tree { Tree }
 
 fn section_twins(plan: Plan) -> List<Text> {
   var pairs = List<Text>()
-  for source, twin in find_twins(plan).of_old {
+  for source, twin in find_twins(plan, Scope.whole(plan)).of_old {
     if twin is some(target) and not plan.old_tree.is_leaf(source) {
       pairs.push("{plan.old_tree.path(source)} = {plan.new_tree.path(target)}")
     }

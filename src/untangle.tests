@@ -1,10 +1,11 @@
 import random
 import ./plan { Plan }
 import ./samples { random_plan, sample }
+import ./scope { Scope }
 import ./tree { Id }
 import ./twins { find_twins, no_twins }
 
-fn expanded(plan: Plan) -> Diagram { Diagram(plan, no_twins(plan)) }
+fn expanded(plan: Plan) -> Diagram { Diagram(plan, Scope.whole(plan), no_twins(plan)) }
 
 test "both trees turn where one alone can't remove a crossing" {
   plan =
@@ -35,7 +36,7 @@ test "a wide section that was only shuffled is put straight" {
 
 test "no two neighboring branches are better the other way up" (seed: u32) {
   plan = random_plan(seed)
-  best = untangle(Diagram(plan, find_twins(plan)))
+  best = untangle(Diagram(plan, Scope.whole(plan), find_twins(plan, Scope.whole(plan))))
   for side in Side.all {
     for id, branches in (if side is :left { best.left } else { best.right }).branches {
       for at in 1..branches.size {

@@ -6,34 +6,46 @@ import ./tree { Id, Tree, containing_is_transitive, root, sections_nest, sibling
 // For each category, the children that are drawn under it, from the top down.
 pub data View { branches: List<List<Id>> }
 
-// Shows the tree in its file's order, and collapses each section that has a twin.
-pub fn View.new(tree: Tree, twins: [Id?]) -> View {
-  require twins.size == tree.size()
-  claim result.shows(tree, twins) and result.keeps_order_of(tree)
+// Shows part of the tree in its file's order, and collapses each section that has a twin.
+pub fn View.new(tree: Tree, shown: [Bool], twins: [Id?]) -> View {
+  require shown.size == tree.size() and twins.size == tree.size()
+  claim result.shows(tree, shown, twins) and result.keeps_order_of(tree, shown)
 
-  View { branches: List.filled_by(tree.size(), id => open_children(tree, twins, id)) }
+  View { branches: List.filled_by(tree.size(), id => open_children(tree, shown, twins, id)) }
 }
 
-fn open_children(tree: Tree, twins: [Id?], id: Id) -> List<Id> {
-  if twins[id] is none { tree.children[id] } else { [] }
+fn open_children(tree: Tree, shown: [Bool], twins: [Id?], id: Id) -> List<Id> {
+  if twins[id] is none { tree.children[id].filter(child => shown[child]) } else { [] }
 }
 
-// Each category has its own children under it, once each, or has a twin and is collapsed.
-pub spec fn View.shows(self, tree: Tree, twins: [Id?]) -> Bool {
-  @branches.size == tree.size() == twins.size and every id, branches in @branches {
-    if twins[id] is none { is_permutation(branches, tree.children[id]) } else { branches.size == 0 }
+spec fn shown_children(tree: Tree, shown: [Bool], id: Id) -> [Id] {
+  if id >= tree.size() or shown.size != tree.size() { return [] }
+  tree.children[id].filter(child => shown[child])
+}
+
+// Each category has its shown children under it, once each, or has a twin and is collapsed.
+pub spec fn View.shows(self, tree: Tree, shown: [Bool], twins: [Id?]) -> Bool {
+  @branches.size == tree.size() == shown.size == twins.size and every id, branches in @branches {
+    if twins[id] is none {
+      is_permutation(branches, shown_children(tree, shown, id))
+    } else {
+      branches.size == 0
+    }
   }
 }
 
-// Each category has its own children under it, once each, or has none.
+// Each category has only its own children under it, and none of them twice.
 pub spec fn View.is_of(self, tree: Tree) -> Bool {
   @branches.size == tree.size() and every id, branches in @branches {
-    branches.size == 0 or is_permutation(branches, tree.children[id])
+    branches.all_distinct(branch => branch)
+      and every branch in branches { tree.children[id].has(branch) }
   }
 }
 
-pub spec fn View.keeps_order_of(self, tree: Tree) -> Bool {
-  every id, branches in @branches { branches.size == 0 or tree.children.get(id) == branches }
+pub spec fn View.keeps_order_of(self, tree: Tree, shown: [Bool]) -> Bool {
+  every id, branches in @branches {
+    branches.size == 0 or branches == shown_children(tree, shown, id)
+  }
 }
 
 // Each category has the same branches as in `other`, in some order.
@@ -70,12 +82,12 @@ pub spec fn View.outline(self, id: Id) -> [Id] {
   if id < @branches.size { @outline_to(id, @branches[id].size) } else { [id] }
 }
 
-// Every section above this category is open.
+// This category and every section above it are among their parents' branches.
 pub spec fn View.is_visible(self, tree: Tree, id: Id) -> Bool {
   decreases id
 
   if id >= tree.size() or @branches.size != tree.size() { return false }
-  id == root or (@branches[tree.parents[id]].size > 0 and @is_visible(tree, tree.parents[id]))
+  id == root or (@branches[tree.parents[id]].has(id) and @is_visible(tree, tree.parents[id]))
 }
 
 pub spec fn View.has_row(self, tree: Tree, id: Id) -> Bool {
@@ -159,6 +171,7 @@ pub fn View.visible(self) -> List<Id> {
 }
 
 // Lists the visible leaves and collapsed sections from the top down. Each has a row in the picture.
+// If nothing is shown, the root has the only row, which is left blank.
 pub fn View.rows(self) -> List<Id> {
   claim every tree: Tree {
     if @is_of(tree) { @has_rows(tree, result) }

@@ -17,17 +17,23 @@ spec fn lists_lines_from(plan: Plan, twins: Twins, rows: [Id], lines: [Link]) ->
   }
 }
 
-proof fn rows_carry_the_links(plan: Plan, twins: Twins, diagram: Diagram, rows: [Id]) {
-  require twins.is_paired(plan), diagram.shows(plan, twins)
+proof fn rows_carry_the_links(
+  plan: Plan,
+  scope: Scope,
+  twins: Twins,
+  diagram: Diagram,
+  rows: [Id],
+) {
+  require fits(plan, scope, twins), diagram.shows(plan, scope, twins)
   require every id: Id { rows.has(id) == diagram.left.has_row(plan.old_tree, id) }
   require lists_lines_from(plan, twins, rows, diagram.links)
-  claim diagram.carries(plan)
+  claim diagram.carries(plan, scope)
 
   prove every link in plan.links {
     diagram.links.count(line => stands_for(plan, line, link)) == 1
   } by {
     own = line_of(plan, twins, diagram.left, link)
-    link_has_a_line(plan, twins, diagram, link)
+    link_has_a_line(plan, scope, twins, diagram, link)
     prove every line in diagram.links { stands_for(plan, line, link) == (line == own) } by {
       if stands_for(plan, line, link) { link_has_one_line(plan, twins, diagram, link, line, own) }
     }
@@ -37,7 +43,7 @@ proof fn rows_carry_the_links(plan: Plan, twins: Twins, diagram: Diagram, rows: 
     diagram.right.has_row(plan.new_tree, line.target)
       and any link in plan.links { stands_for(plan, line, link) }
   } by {
-    line_ends_at_a_row(plan, twins, diagram, line)
+    line_ends_at_a_row(plan, scope, twins, diagram, line)
     if twins.of_old[line.source] is not none { twins_hold_a_link(plan, twins, line) }
   }
 }
@@ -69,8 +75,8 @@ spec fn line_of(plan: Plan, twins: Twins, left: View, link: Link) -> Link {
   }
 }
 
-proof fn link_has_a_line(plan: Plan, twins: Twins, diagram: Diagram, link: Link) {
-  require twins.is_paired(plan), diagram.shows(plan, twins), plan.links.has(link)
+proof fn link_has_a_line(plan: Plan, scope: Scope, twins: Twins, diagram: Diagram, link: Link) {
+  require fits(plan, scope, twins), diagram.shows(plan, scope, twins), plan.links.has(link)
 
   spec line = line_of(plan, twins, diagram.left, link)
   claim diagram.left.has_row(plan.old_tree, line.source) and is_line(plan, twins, line)
@@ -123,25 +129,25 @@ proof fn rows_hide_their_contents(view: View, tree: Tree, row: Id, id: Id) {
   if id != root { rows_hide_their_contents(view, tree, row, tree.parents[id]) }
 }
 
-proof fn line_ends_at_a_row(plan: Plan, twins: Twins, diagram: Diagram, line: Link) {
-  require twins.is_paired(plan), diagram.shows(plan, twins)
+proof fn line_ends_at_a_row(plan: Plan, scope: Scope, twins: Twins, diagram: Diagram, line: Link) {
+  require fits(plan, scope, twins), diagram.shows(plan, scope, twins)
   require is_line(plan, twins, line), diagram.left.has_row(plan.old_tree, line.source)
   claim diagram.right.has_row(plan.new_tree, line.target)
 
   parent = plan.new_tree.parents[line.target]
   prove twins.of_old[plan.old_tree.parents[line.source]] is none
   prove if twins.of_new[line.target] is some(source) { source == line.source }
-  untwinned_is_visible(plan, twins, diagram.right, parent)
+  untwinned_is_visible(plan, scope, twins, diagram.right, parent)
 }
 
-proof fn untwinned_is_visible(plan: Plan, twins: Twins, right: View, id: Id) {
-  require twins.is_paired(plan), right.shows(plan.new_tree, twins.of_new)
+proof fn untwinned_is_visible(plan: Plan, scope: Scope, twins: Twins, right: View, id: Id) {
+  require fits(plan, scope, twins), right.shows(plan.new_tree, scope.in_new, twins.of_new)
   require id < plan.new_tree.size(), twins.of_new[id] is none
   claim right.is_visible(plan.new_tree, id)
   decreases id
 
   if id != root {
-    untwinned_is_visible(plan, twins, right, plan.new_tree.parents[id])
+    untwinned_is_visible(plan, scope, twins, right, plan.new_tree.parents[id])
   }
 }
 
@@ -165,9 +171,9 @@ proof fn twins_hold_a_link(plan: Plan, twins: Twins, pair: Link) {
   }
 }
 
-pub proof fn reordering_keeps_the_links(plan: Plan, start: Diagram, turned: Diagram) {
-  require start.carries(plan), turned.reorders(start)
-  claim turned.carries(plan)
+pub proof fn reordering_keeps_the_links(plan: Plan, scope: Scope, start: Diagram, turned: Diagram) {
+  require start.carries(plan, scope), turned.reorders(start)
+  claim turned.carries(plan, scope)
 
   prove every line in turned.links {
     turned.left.has_row(plan.old_tree, line.source)

@@ -17,10 +17,10 @@ proof fn one_source_matches(plan: Plan, source: Id, other: Id, target: Id) {
   }
 }
 
-proof fn children_have_twins(plan: Plan, twins: Twins, source: Id) {
-  require twins.is_sound(plan), twins.is_complete_from(plan, source + 1)
+proof fn children_have_twins(plan: Plan, scope: Scope, twins: Twins, source: Id) {
+  require twins.is_sound(plan), twins.is_complete_from(plan, scope, source + 1)
   claim every target in 0..plan.new_tree.size() {
-    if matches(plan, source, target) {
+    if is_shown_match(plan, scope, source, target) {
       (every a in plan.old_tree.children[source] {
         twins.of_old[a] is some(b)
           and root < b < plan.new_tree.size()
@@ -37,7 +37,8 @@ proof fn children_have_twins(plan: Plan, twins: Twins, source: Id) {
   }
 }
 
-proof fn complete_twins_are_paired(plan: Plan, twins: Twins) {
-  require twins.is_sound(plan), twins.spares_roots(), twins.is_complete(plan)
+proof fn complete_twins_are_paired(plan: Plan, scope: Scope, twins: Twins) {
+  require twins.is_sound(plan), twins.spares_roots(), twins.is_complete(plan, scope)
+  require twins.are_shown(plan, scope)
   claim twins.is_paired(plan)
 }
