@@ -21,13 +21,13 @@ fn read_path(plan: Plan, given: Str) -> List<Text> {
 // With no paths, that's the whole plan.
 pub fn find_scope(plan: Plan, given: [Text]) -> Scope {
   if given.is_empty() { return Scope.whole(plan) }
-  paths = given.map(path => read_path(plan, path))
+  paths = Set.of(given.map(path => read_path(plan, path))).keys()
   (old_picks, new_picks) = with_counterparts(
     plan,
     Set.of(paths.filter_map(names => plan.old_tree.at_path(names))),
     Set.of(paths.filter_map(names => plan.new_tree.at_path(names))),
   )
-  Scope.around(plan, old_picks, new_picks)
+  Scope { ..Scope.around(plan, old_picks, new_picks), paths }
 }
 
 // A section also picks the one that it's the same as in the other tree.

@@ -61,7 +61,7 @@ pub spec fn Diagram.carries(self, plan: Plan, scope: Scope) -> Bool {
   opaque
 
   (every link in plan.links {
-    @links.count(line => stands_for(plan, line, link)) == Int(scope.has_link(link))
+    @links.count(line => stands_for(plan, line, link)) == Int(scope.touches(link))
   })
     and every line in @links {
       line.source != root

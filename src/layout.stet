@@ -3,6 +3,7 @@
 import ./align { Spacing, align }
 import ./diagram { Diagram }
 import ./plan { Plan }
+import ./scope { Scope }
 import ./tree { Id, Tree, root }
 import ./typeface { text_width }
 import ./view { View }
@@ -34,7 +35,7 @@ pub spec fn Wing.stacks(self, rows: [Id], height: Int) -> Bool {
   }
 }
 
-pub fn Layout.new(plan: Plan, diagram: Diagram) -> Layout {
+pub fn Layout.new(plan: Plan, scope: Scope, diagram: Diagram) -> Layout {
   proved require diagram.is_of(plan)
   claim result.left.stacks(diagram.left.rows(), result.height)
   claim result.right.stacks(diagram.right.rows(), result.height)
@@ -42,8 +43,14 @@ pub fn Layout.new(plan: Plan, diagram: Diagram) -> Layout {
   (left_rows, right_rows) =
     align(stack(plan.old_tree, diagram.left), stack(plan.new_tree, diagram.right), diagram.lines())
   prove left_rows.leaves(row_height) and right_rows.leaves(row_height)
-  left = make_labels(plan.old_tree, diagram.left, "no destination", id => plan.is_dropped(id))
-  right = make_labels(plan.new_tree, diagram.right, "new", id => plan.is_added(id))
+  left = make_labels(
+    plan.old_tree,
+    scope.in_old,
+    diagram.left,
+    "no destination",
+    id => plan.is_dropped(id),
+  )
+  right = make_labels(plan.new_tree, scope.in_new, diagram.right, "new", id => plan.is_added(id))
   Layout {
     left: Wing(left, diagram.left, left_rows),
     right: Wing(right, diagram.right, right_rows),
@@ -69,11 +76,13 @@ fn stack(tree: Tree, view: View) -> Spacing {
 // Words and measures each visible category's label.
 fn make_labels(
   tree: Tree,
+  shown: [Bool],
   view: View,
   unlinked_note: Str,
   is_unlinked: fn(Id) -> Bool,
 ) -> Map<Id, Label> {
   leaf_counts = tree.leaf_counts()
+  shown_counts = tree.count_leaves(id => shown[id])
   var labels = Map<Id, Label>()
   for id in view.visible() {
     role: Role = if tree.is_leaf(id) {
@@ -85,6 +94,8 @@ fn make_labels(
     note: Text = match role {
       :collapsed => "{leaf_counts[id].with_commas()} inside"
       :unlinked => unlinked_note
+      :open if shown_counts[id] < leaf_counts[id] =>
+        "{shown_counts[id].with_commas()} of {leaf_counts[id].with_commas()} shown"
       :open | :linked => ""
     }
 

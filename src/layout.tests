@@ -3,7 +3,11 @@ import ./scope { Scope }
 import ./twins { find_twins }
 
 fn lay_out(plan: Plan) -> Layout {
-  Layout(plan, Diagram(plan, Scope.whole(plan), find_twins(plan, Scope.whole(plan))))
+  Layout(
+    plan,
+    Scope.whole(plan),
+    Diagram(plan, Scope.whole(plan), find_twins(plan, Scope.whole(plan))),
+  )
 }
 
 fn notes(tree: Tree, wing: Wing) -> List<Text> {

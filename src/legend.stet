@@ -1,6 +1,7 @@
-// What the colors mean, and how much of each change the whole plan has, collapsed or not.
+// What the colors mean, and how much of each change is shown, collapsed or not.
 import ./changes { Change, Counterparts, is_renamed_section, what_happened }
 import ./plan { Link, Plan }
+import ./scope { Scope }
 import ./tree { Id, Tree, root }
 
 pub data Entry { change: Change, text: Text }
@@ -8,43 +9,49 @@ pub data Entry { change: Change, text: Text }
 type Tally { unchanged: Int, renames: Int, moves: Int, splits: Int, merges: Int, has_both: Bool }
 
 // A split or a merge counts once, however many links it has. Renames include those of sections.
-fn Tally.new(plan: Plan, counterparts: Counterparts) -> Tally {
-  proved require counterparts.are_of(plan)
-  claim result.unchanged == links_of_kind(plan, :unchanged)
+fn Tally.new(plan: Plan, scope: Scope, counterparts: Counterparts) -> Tally {
+  proved require scope.is_of(plan) and counterparts.are_of(plan)
+  claim result.unchanged == links_of_kind(plan, scope, :unchanged)
   claim result.renames
-    == links_of_kind(plan, :rename)
-      + range_list(0, plan.old_tree.size()).count(id => is_renamed(plan, id))
-  claim result.moves == links_of_kind(plan, :move)
+    == links_of_kind(plan, scope, :rename)
+      + range_list(0, plan.old_tree.size()).count(id => is_renamed(plan, scope, id))
+  claim result.moves == links_of_kind(plan, scope, :move)
   claim result.splits == range_list(0, plan.old_tree.size())
-    .count(id => plan.links.count(link => link.source == id) > 1)
+    .count(id => scope.in_old.get(id) == true and plan.links.count(link => link.source == id) > 1)
   claim result.merges == range_list(0, plan.new_tree.size())
-    .count(id => plan.links.count(link => link.target == id) > 1)
-  claim result.has_both == any link in plan.links { what_happened(plan, link) is :split_and_merge }
+    .count(id => scope.in_new.get(id) == true and plan.links.count(link => link.target == id) > 1)
+  claim result.has_both == (links_of_kind(plan, scope, :split_and_merge) > 0)
 
-  changes = plan.links.map(link => counterparts.change(plan, link))
+  changes = plan.links
+    .filter(link => scope.in_old[link.source])
+    .map(link => counterparts.change(plan, link))
   renamed = counterparts.renamed_sections(plan)
+    .filter(pair => scope.in_old[pair.source] or scope.in_new[pair.target])
   proof count_sources(renamed, plan.old_tree.size())
   proof count_same(
     range_list(0, plan.old_tree.size()),
-    id => is_renamed(plan, id),
+    id => is_renamed(plan, scope, id),
     id => renamed.any(pair => pair.source == id),
   )
   Tally {
     unchanged: changes.count(change => change is :unchanged),
     renames: changes.count(change => change is :rename) + renamed.size,
     moves: changes.count(change => change is :move),
-    splits: plan.targets.count(targets => targets.size > 1),
-    merges: plan.sources.count(sources => sources.size > 1),
+    splits: count_shown(scope.in_old, id => plan.targets[id].size > 1),
+    merges: count_shown(scope.in_new, id => plan.sources[id].size > 1),
     has_both: changes.has(:split_and_merge),
   }
 }
 
-spec fn links_of_kind(plan: Plan, change: Change) -> Int {
-  plan.links.count(link => what_happened(plan, link) == change)
+spec fn links_of_kind(plan: Plan, scope: Scope, change: Change) -> Int {
+  plan.links.count(link => scope.touches(link) and what_happened(plan, link) == change)
 }
 
-spec fn is_renamed(plan: Plan, id: Int) -> Bool {
-  any pair: Link { pair.source == id and is_renamed_section(plan, pair) }
+// Whether this old section is renamed, and either of its names is shown.
+spec fn is_renamed(plan: Plan, scope: Scope, id: Int) -> Bool {
+  any pair: Link {
+    pair.source == id and is_renamed_section(plan, pair) and scope.touches(pair)
+  }
 }
 
 proof fn count_sources(pairs: [Link], size: Int) {
@@ -63,10 +70,10 @@ proof fn count_sources(pairs: [Link], size: Int) {
   }
 }
 
-pub fn entries(plan: Plan, counterparts: Counterparts) -> List<Entry> {
-  proved require counterparts.are_of(plan)
+pub fn entries(plan: Plan, scope: Scope, counterparts: Counterparts) -> List<Entry> {
+  proved require scope.is_of(plan) and counterparts.are_of(plan)
 
-  tally = Tally(plan, counterparts)
+  tally = Tally(plan, scope, counterparts)
   var listed: List<Entry> = [
     Entry { change: :unchanged, text: "{tally.unchanged.with_commas()} unchanged" },
     Entry { change: :rename, text: tally.renames.with_noun("rename", "renames") },
@@ -81,22 +88,26 @@ pub fn entries(plan: Plan, counterparts: Counterparts) -> List<Entry> {
   listed
 }
 
-pub fn old_caption(plan: Plan) -> Text {
-  dropped = count_ids(plan.old_tree.size(), id => plan.is_dropped(id))
-  "{leaf_count(plan.old_tree)}, {dropped.with_commas()} with no destination"
+pub fn old_caption(plan: Plan, scope: Scope) -> Text {
+  dropped = count_shown(scope.in_old, id => plan.is_dropped(id))
+  "{categories(plan.old_tree, scope, scope.in_old)}, {dropped.with_commas()} with no destination"
 }
 
-pub fn new_caption(plan: Plan) -> Text {
-  added = count_ids(plan.new_tree.size(), id => plan.is_added(id))
-  "{leaf_count(plan.new_tree)}, {added.with_commas()} new"
+pub fn new_caption(plan: Plan, scope: Scope) -> Text {
+  added = count_shown(scope.in_new, id => plan.is_added(id))
+  "{categories(plan.new_tree, scope, scope.in_new)}, {added.with_commas()} new"
 }
 
-fn leaf_count(tree: Tree) -> Text { tree.leaf_counts()[root].with_noun("category", "categories") }
+fn categories(tree: Tree, scope: Scope, shown: [Bool]) -> Text {
+  total = tree.leaf_counts()[root].with_noun("category", "categories")
+  if not scope.is_department() { return total }
+  "{count_shown(shown, id => tree.is_leaf(id)).with_commas()} of {total}"
+}
 
-fn count_ids(size: Size, passes: fn(Id) -> Bool) -> Int {
+fn count_shown(shown: [Bool], passes: fn(Id) -> Bool) -> Int {
   var count = 0
-  for id in 0..size {
-    if passes(id) { count += 1 }
+  for id, is_shown in shown {
+    if is_shown and passes(id) { count += 1 }
   }
 
   count

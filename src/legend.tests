@@ -1,7 +1,8 @@
+import ./department { find_scope }
 import ./samples { sample }
 
-fn texts(plan: Plan) -> Text {
-  entries(plan, Counterparts(plan)).map(entry => entry.text).join(", ")
+fn texts(plan: Plan, only: [Text] = []) -> Text {
+  entries(plan, find_scope(plan, only), Counterparts(plan)).map(entry => entry.text).join(", ")
 }
 
 test "sections count as renames, and what's in them as unchanged or moved" {
@@ -20,6 +21,19 @@ test "a split or a merge counts once" {
 
 test "the captions count the leaves, and those with no link" {
   plan = sample("A > a; A > b; c", "a", "a,a")
-  expect old_caption(plan) == "3 categories, 2 with no destination"
-  expect new_caption(plan) == "1 category, 0 new"
+  expect old_caption(plan, Scope.whole(plan)) == "3 categories, 2 with no destination"
+  expect new_caption(plan, Scope.whole(plan)) == "1 category, 0 new"
+}
+
+test "a department's captions count what's shown, out of all" {
+  plan = sample("A > a; A > b; c", "a", "a,a")
+  expect old_caption(plan, find_scope(plan, ["A"])) == "2 of 3 categories, 1 with no destination"
+  expect new_caption(plan, find_scope(plan, ["A"])) == "1 of 1 category, 0 new"
+  expect new_caption(plan, find_scope(plan, ["c"])) == "0 of 1 category, 0 new"
+}
+
+test "a renamed section counts once if either name is drawn" {
+  plan = sample("A > a; A > gone; c", "B > a; B > fresh; c", "a,a; c,c")
+  expect texts(plan, [each("A", "A > gone", "B > fresh")]).contains(" 1 rename,")
+  expect texts(plan, ["c"]) == "1 unchanged, 0 renames, 0 moves, 0 splits, 0 merges"
 }

@@ -103,10 +103,14 @@ fn counted(count: Int, one: Str, many: Str) -> Text {
 }
 
 // Returns each entry's words, and the change whose color it has.
-pub fn legend(files: Files) -> List<(Text, Change)> {
-  all = links(files)
+pub fn legend(files: Files, only: [Text]) -> List<(Text, Change)> {
+  part = shown(files, only)
+  all = links(part)
   changes = all.map(((from, to)) => change(files, from, to))
-  renames = changes.count(kind => kind is :rename) + renamed_sections(files).size
+  old_sections = sections(part.old_leaves).map(path => path.join(" > "))
+  new_sections = sections(part.new_leaves).map(path => path.join(" > "))
+  renames = changes.count(kind => kind is :rename)
+    + renamed_sections(files).count(((was, now)) => old_sections.has(was) or new_sections.has(now))
   splits = files.old_leaves.count(leaf => all.count(link => link.0 == leaf) > 1)
   merges = files.new_leaves.count(leaf => all.count(link => link.1 == leaf) > 1)
   var listed: List<(Text, Change)> = [
@@ -120,11 +124,15 @@ pub fn legend(files: Files) -> List<(Text, Change)> {
   listed
 }
 
-pub fn captions(files: Files) -> List<Text> {
-  dropped = files.old_leaves.count(leaf => files.rows.all(row => row.0 != leaf))
-  added = files.new_leaves.count(leaf => files.rows.all(row => row.1 != leaf))
+pub fn captions(files: Files, only: [Text]) -> List<Text> {
+  part = shown(files, only)
+  dropped = part.old_leaves.count(leaf => files.rows.all(row => row.0 != leaf))
+  added = part.new_leaves.count(leaf => files.rows.all(row => row.1 != leaf))
   [
-    "{counted(files.old_leaves.size, "category", "categories")}, {dropped} with no destination",
-    "{counted(files.new_leaves.size, "category", "categories")}, {added} new",
-  ]
+    (part.old_leaves.size, files.old_leaves.size, "{dropped} with no destination"),
+    (part.new_leaves.size, files.new_leaves.size, "{added} new"),
+  ].map(((count, total, rest)) => {
+    start = if only.is_empty() { "" } else { "{count} of " }
+    "{start}{counted(total, "category", "categories")}, {rest}"
+  })
 }

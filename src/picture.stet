@@ -40,17 +40,19 @@ fn Half.path(self, id: Id) -> Text { @tree.lineage(id).map(at => @name(at)).join
 pub fn draw(plan: Plan, comparison: Comparison) -> Text {
   proved require comparison.diagram.is_of(plan)
     and comparison.diagram.carries(plan, comparison.scope)
+  proved require comparison.scope.is_of(plan)
   proved require if comparison.diagram.lines() returns lines {
     comparison.crossings == crossing_pairs(lines)
   }
 
-  layout = Layout(plan, comparison.diagram)
+  scope = comparison.scope
+  layout = Layout(plan, scope, comparison.diagram)
   counterparts = Counterparts(plan)
   renamed = counterparts.renamed_sections(plan)
 
   // A taller picture gets a wider gap, so that its lines are less steep.
   gap = 300 + min(layout.height / 12, 600)
-  entries = legend.entries(plan, counterparts)
+  entries = legend.entries(plan, scope, counterparts)
   header_width = max(headings_width, legend_width(entries))
   width = max(layout.left.width + gap + layout.right.width, header_width) + 2 * margin
   height = header_height + layout.height + margin / 2
@@ -72,7 +74,7 @@ pub fn draw(plan: Plan, comparison: Comparison) -> Text {
     unlinked: :plain,
   }
 
-  curves = find_curves(plan, proof_only(comparison.scope), comparison.diagram, layout, counterparts)
+  curves = find_curves(plan, proof_only(scope), comparison.diagram, layout, counterparts)
   proof curves_cross_as_lines_do(plan, comparison.diagram, layout, curves)
   links =
     draw_links(left, right, curves, proof_only(plan), proof_only(comparison), proof_only(layout))
@@ -98,9 +100,9 @@ pub fn draw(plan: Plan, comparison: Comparison) -> Text {
 }
 
 fn draw_headings(plan: Plan, comparison: Comparison, width: Int) -> Html {
-  left = heading(margin, "start", "Old tree", legend.old_caption(plan))
+  left = heading(margin, "start", "Old tree", legend.old_caption(plan, comparison.scope))
   middle = heading(width / 2, "middle", "Where everything goes", comparison.summary())
-  right = heading(width - margin, "end", "New tree", legend.new_caption(plan))
+  right = heading(width - margin, "end", "New tree", legend.new_caption(plan, comparison.scope))
   "{left}\n{middle}\n{right}"
 }
 

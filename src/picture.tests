@@ -1,9 +1,9 @@
 // These read the SVG back, and check the rules on what a merchandiser would see.
 import unicode
 import ./comparison { Steps, compare }
+import ./department { find_scope }
 import ./model
-import ./samples { Files, grouped, random_files, random_plan, sample }
-import ./scope { Scope }
+import ./samples { Files, Names, grouped, random_files, random_plan, sample }
 
 // A category or a link, with the numbers of its first path.
 type Shape { title: Text, numbers: List<Int>, source: Text }
@@ -38,25 +38,32 @@ fn titled(shapes: [Shape], title: Str) -> Shape {
   only
 }
 
-fn drawn(plan: Plan, steps: Steps = Steps {}) -> Text {
-  draw(plan, compare(plan, Scope.whole(plan), steps))
+fn drawn(plan: Plan, steps: Steps = Steps {}, only: [Text] = []) -> Text {
+  draw(plan, compare(plan, find_scope(plan, only), steps))
+}
+
+// Each random plan, once whole and once with some paths for --only.
+fn random_cases(seed: u32) -> List<(Files, List<Text>)> {
+  random_files(seed).flat_map(files => [(files, List<Text>()), (files, files.random_paths(seed))])
 }
 
 test "the count is that of the curves that cross" (seed: u32, steps: Steps) {
-  plan = random_plan(seed)
-  comparison = compare(plan, Scope.whole(plan), steps)
-  svg = draw(plan, comparison)
-  curves = shapes(svg, "links")
-  var crossings = 0
-  for at, a in curves {
-    for b in curves[..at] {
-      expect [0, 2, 4, 6].all(x => a.numbers[x] == b.numbers[x])
-      if (a.start_y() - b.start_y()) * (a.end_y() - b.end_y()) < 0 { crossings += 1 }
+  for (files, only) in random_cases(seed) {
+    plan = files.plan()
+    comparison = compare(plan, find_scope(plan, only), steps)
+    svg = draw(plan, comparison)
+    curves = shapes(svg, "links")
+    var crossings = 0
+    for at, a in curves {
+      for b in curves[..at] {
+        expect [0, 2, 4, 6].all(x => a.numbers[x] == b.numbers[x])
+        if (a.start_y() - b.start_y()) * (a.end_y() - b.end_y()) < 0 { crossings += 1 }
+      }
     }
-  }
 
-  expect comparison.crossings == crossings
-  expect svg.contains(">{crossings} crossing")
+    expect comparison.crossings == crossings
+    expect svg.contains(">{crossings} crossing")
+  }
 }
 
 test "each category's branch comes from its own parent" (seed: u32, steps: Steps) {
@@ -74,10 +81,10 @@ test "each category's branch comes from its own parent" (seed: u32, steps: Steps
 
 fn Shape.contains(self, other: Shape) -> Bool { "{other.title} >".starts_with("{@title} >") }
 
-test "each leaf is in one row, and a section's rows stay together" (seed: u32, steps: Steps) {
-  for files in random_files(seed) {
-    svg = drawn(files.plan(), steps)
-    for (side, leaves) in [("old", files.old_leaves), ("new", files.new_leaves)] {
+test "each shown leaf is in one row, and a section's rows stay together" (seed: u32, steps: Steps) {
+  for (files, only) in random_cases(seed) {
+    (svg, shown) = (drawn(files.plan(), steps, only), model.shown(files, only))
+    for (side, leaves) in [("old", shown.old_leaves), ("new", shown.new_leaves)] {
       labels = shapes(svg, side)
       rows = labels
         .filter(label => labels.count(other => label.contains(other)) == 1)
@@ -94,6 +101,35 @@ test "each leaf is in one row, and a section's rows stay together" (seed: u32, s
 
       for label in labels {
         expect rows.chunks_by(row => label.contains(row)).count(run => label.contains(run[0])) == 1
+      }
+    }
+  }
+}
+
+fn count_in(leaves: [Names], label: Shape) -> Int {
+  leaves.count(leaf => "{leaf.join(" > ")} >".starts_with("{label.title} >"))
+}
+
+test "only what's shown is drawn, and a partly shown section is open and says so" (
+  seed: u32,
+  steps: Steps,
+) {
+  for (files, only) in random_cases(seed) {
+    (svg, shown) = (drawn(files.plan(), steps, only), model.shown(files, only))
+    whole = drawn(files.plan(), steps)
+    for (side, leaves, all) in [
+      ("old", shown.old_leaves, files.old_leaves),
+      ("new", shown.new_leaves, files.new_leaves),
+    ] {
+      collapsed = shapes(whole, side).filter(label => label.source.contains(" inside<"))
+      for label in shapes(svg, side) {
+        (count, total) = (count_in(leaves, label), count_in(all, label))
+        expect count > 0
+        expect label.source.contains(" shown<") == (count < total)
+        expect label.source.contains(">{count} of {total} shown<") == (count < total)
+        is_section = not all.any(leaf => leaf.join(" > ") == label.title)
+        expect label.source.contains(" inside<")
+          == (is_section and count == total and collapsed.any(other => other.contains(label)))
       }
     }
   }
@@ -127,11 +163,11 @@ table colors(change: Change) -> Str {
   :split_and_merge => "#00936a #ad3fa8"
 }
 
-fn check_links(files: Files, svg: Str) {
+fn check_links(files: Files, only: [Text], svg: Str) {
   (old_labels, new_labels, curves) = (shapes(svg, "old"), shapes(svg, "new"), shapes(svg, "links"))
   renamed = model.renamed_sections(files)
   var used = Set<Text>()
-  for (source, target) in files.rows {
+  for (source, target) in model.shown(files, only).rows {
     (from, to) = (source.join(" > "), target.join(" > "))
     start = nearest(old_labels, from)
     end = nearest(new_labels, to)
@@ -150,16 +186,18 @@ fn check_links(files: Files, svg: Str) {
   expect used.size == curves.size
 }
 
-test "each link has one curve between its labels, in its color, and there's no other curve" (
+test "each shown link has one curve between its labels, in its color, and there's no other curve" (
   seed: u32,
   steps: Steps,
 ) {
-  for files in random_files(seed) { check_links(files, drawn(files.plan(), steps)) }
+  for (files, only) in random_cases(seed) {
+    check_links(files, only, drawn(files.plan(), steps, only))
+  }
 }
 
 test "the blue sections are the renamed ones" (seed: u32, steps: Steps) {
-  for files in random_files(seed) {
-    svg = drawn(files.plan(), steps)
+  for (files, only) in random_cases(seed) {
+    svg = drawn(files.plan(), steps, only)
     renamed = model.renamed_sections(files)
     for (side, paths) in [
       ("old", renamed.map(pair => pair.0)),
@@ -172,9 +210,9 @@ test "the blue sections are the renamed ones" (seed: u32, steps: Steps) {
   }
 }
 
-test "the legend and the captions count the whole plan" (seed: u32, steps: Steps) {
-  for files in random_files(seed) {
-    svg = drawn(files.plan(), steps)
+test "the legend and the captions count what's shown" (seed: u32, steps: Steps) {
+  for (files, only) in random_cases(seed) {
+    svg = drawn(files.plan(), steps, only)
     lines = between(svg, `<g id="legend">`, "\n</g>").lines().filter(line => line.contains("<text"))
     listed = lines.map(
       line => (
@@ -182,8 +220,8 @@ test "the legend and the captions count the whole plan" (seed: u32, steps: Steps
         Shape { title: "", numbers: [], source: line }.colors(),
       )
     )
-    expect listed == model.legend(files).map(((text, change)) => (text, "{colors(change)}"))
-    for caption in model.captions(files) { expect svg.contains(">{caption}<") }
+    expect listed == model.legend(files, only).map(((text, change)) => (text, "{colors(change)}"))
+    for caption in model.captions(files, only) { expect svg.contains(">{caption}<") }
   }
 }
 
@@ -234,7 +272,9 @@ fn check_labels_are_on_the_page(svg: Str) {
 }
 
 test "each label is on the page, with its own name inside it" (seed: u32, steps: Steps) {
-  for files in random_files(seed) { check_labels_are_on_the_page(drawn(files.plan(), steps)) }
+  for (files, only) in random_cases(seed) {
+    check_labels_are_on_the_page(drawn(files.plan(), steps, only))
+  }
 }
 
 test "the page grows to hold long names" {
@@ -474,8 +514,8 @@ test "grouping categories, or undoing that, moves them and renames nothing" (
 }
 
 test "a collapsed section's labels are blue just if its line is" (seed: u32) {
-  for files in random_files(seed) {
-    svg = drawn(files.plan())
+  for (files, only) in random_cases(seed) {
+    svg = drawn(files.plan(), only: only)
     for line in shapes(svg, "links") {
       for (side, y) in [("old", line.start_y()), ("new", line.end_y())] {
         for label in shapes(svg, side) {

@@ -2,8 +2,15 @@
 import ./plan { Link, Plan }
 import ./tree { Id, Tree, root }
 
-// Whether each category of each tree is shown. A section is if anything in it is.
-pub data Scope { in_old: List<Bool>, in_new: List<Bool> }
+pub data Scope {
+  // Whether each category of each tree is shown. A section is if anything in it is.
+  in_old: List<Bool>,
+  in_new: List<Bool>,
+  paths: List<List<Text>> = [],  // the names in each path that asked for this
+}
+
+// A department may happen to be all of the plan.
+pub fn Scope.is_department(self) -> Bool { not @paths.is_empty() }
 
 // A link is shown with both of its ends or not at all, and a section just with something in it.
 pub spec fn Scope.is_of(self, plan: Plan) -> Bool {
@@ -35,7 +42,8 @@ pub spec fn is_all_shown(tree: Tree, shown: [Bool], id: Id) -> Bool {
     and every child in tree.children[id] { is_all_shown(tree, shown, child) }
 }
 
-pub spec fn Scope.has_link(self, link: Link) -> Bool {
+// Whether either end is shown.
+pub spec fn Scope.touches(self, link: Link) -> Bool {
   @in_old.get(link.source) == true or @in_new.get(link.target) == true
 }
 

@@ -119,8 +119,11 @@ pub fn Tree.lineage(self, id: Id) -> List<Id> {
 pub fn Tree.path(self, id: Id) -> Text { @lineage(id).map(at => @names[at]).join(" > ") }
 
 // Returns the number of leaves in each category. A leaf counts itself.
-pub fn Tree.leaf_counts(self) -> List<Int> {
-  var counts = @children.map(below => if below.is_empty() { 1 } else { 0 })
+pub fn Tree.leaf_counts(self) -> List<Int> { @count_leaves(_ => true) }
+
+// The same, for just the leaves that pass a test.
+pub fn Tree.count_leaves(self, passes: fn(Id) -> Bool) -> List<Int> {
+  var counts = List.filled_by(@size(), id => Int(@is_leaf(id) and passes(id)))
   for id in reverse 1..@size() { counts[@parents[id]] += counts[id] }
   counts
 }
