@@ -3,8 +3,10 @@ import ./crossings { crossing_pairs }
 import ./diagram { Diagram, dropped_leaves_have_rows, reordering_keeps_the_links }
 import ./plan { Plan }
 import ./scope { Scope }
+import ./tree { Id }
 import ./twins { Twins, find_twins, no_twins }
 import ./untangle { untangle }
+import ./view { View }
 
 pub data Steps { collapse: Bool = true, untangle: Bool = true }
 
@@ -14,6 +16,7 @@ pub type Comparison {
   pub readonly diagram: Diagram,
   pub readonly crossings: Int,
   pub readonly crossings_at_first: Int,  // with the same sections collapsed, in the files' order
+  pub readonly dropped_elsewhere: List<Id>,
 }
 
 pub fn compare(plan: Plan, scope: Scope, steps: Steps) -> Comparison {
@@ -54,6 +57,17 @@ pub fn compare(plan: Plan, scope: Scope, steps: Steps) -> Comparison {
     }
   }
 
+  // Each such leaf is either in one row or listed once, and nothing else is listed.
+  claim if result.diagram.left.rows() returns rows {
+    every id in 1..plan.old_tree.size() {
+      if has_no_destination(plan, id) {
+        (rows + result.dropped_elsewhere).count(other => other == id) == 1
+      }
+    }
+  }
+
+  claim every id in result.dropped_elsewhere { has_no_destination(plan, id) }
+
   // Both counts are exact, and untangling adds no crossings.
   claim result.crossings == crossing_pairs(result.diagram.lines())
   claim result.crossings_at_first == crossing_pairs(Diagram(plan, scope, result.twins).lines())
@@ -74,10 +88,24 @@ pub fn compare(plan: Plan, scope: Scope, steps: Steps) -> Comparison {
   Comparison {
     crossings: diagram.crossings(),
     crossings_at_first: start.crossings(),
+    dropped_elsewhere: dropped_elsewhere(plan, scope),
     scope,
     twins,
     diagram,
   }
+}
+
+spec fn has_no_destination(plan: Plan, id: Id) -> Bool {
+  id < plan.old_tree.size()
+    and plan.old_tree.is_leaf(id)
+    and not plan.links.any(link => link.source == id)
+}
+
+// Lists the old leaves with no destination that aren't shown. A file may list a section's leaves
+// apart, so their ids aren't in the tree's order.
+fn dropped_elsewhere(plan: Plan, scope: Scope) -> List<Id> {
+  all_open = View { branches: plan.old_tree.children }
+  all_open.rows().filter(id => plan.is_dropped(id) and not scope.in_old[id])
 }
 
 pub fn Comparison.summary(self) -> Text {

@@ -6,6 +6,7 @@ import ./crossings { crossing_pairs }
 import ./curves { Curve, are_curves_of, crossing_curves, curves_cross_as_lines_do, find_curves }
 import ./layout { Label, Layout, Wing, note_gap, padding }
 import ./legend
+import ./listing { Listing }
 import ./palette { Color, color_of }
 import ./plan { Plan }
 import ./tree { Id, Tree, root }
@@ -53,9 +54,21 @@ pub fn draw(plan: Plan, comparison: Comparison) -> Text {
   // A taller picture gets a wider gap, so that its lines are less steep.
   gap = 300 + min(layout.height / 12, 600)
   entries = legend.entries(plan, scope, counterparts)
+  captions = Captions(plan, comparison)
+  above = Listing("only", "Showing only", :plain, scope.paths)
+  dropped = comparison.dropped_elsewhere.map(id => plan.old_tree.path_names(id))
+  below = Listing("elsewhere", "No destination elsewhere", :red, dropped)
   header_width = max(headings_width, legend_width(entries))
-  width = max(layout.left.width + gap + layout.right.width, header_width) + 2 * margin
-  height = header_height + layout.height + margin / 2
+  department_width = if scope.is_department() {
+    max(captions.width(), max(above.width(), below.width()))
+  } else {
+    0
+  }
+
+  width = max(layout.left.width + gap + layout.right.width, max(header_width, department_width))
+    + 2 * margin
+  top = header_height + above.height()
+  height = top + layout.height + below.height() + margin / 2
   left = Half {
     tree: plan.old_tree,
     wing: layout.left,
@@ -82,10 +95,10 @@ pub fn draw(plan: Plan, comparison: Comparison) -> Text {
   svg: Html = """
     <svg xmlns="http://www.w3.org/2000/svg" width="{width}" height="{height}" viewBox="0 0 {width} {height}" font-family="{family}" font-size="{font_size}">
     <rect width="{width}" height="{height}" fill="#ffffff"/>
-    {draw_headings(plan, comparison, width)}
+    {draw_headings(captions, width)}
     <g id="legend">
     {draw_legend(entries, width)}</g>
-    <g transform="translate(0 {header_height})">
+    {above.draw(margin, header_height)}<g transform="translate(0 {top})">
     <g id="old">
     {left.draw()}</g>
     <g id="new">
@@ -93,16 +106,32 @@ pub fn draw(plan: Plan, comparison: Comparison) -> Text {
     <g id="links">
     {links}</g>
     </g>
-    </svg>
+    {below.draw(margin, top + layout.height)}</svg>
 
     """
   svg.xml()
 }
 
-fn draw_headings(plan: Plan, comparison: Comparison, width: Int) -> Html {
-  left = heading(margin, "start", "Old tree", legend.old_caption(plan, comparison.scope))
-  middle = heading(width / 2, "middle", "Where everything goes", comparison.summary())
-  right = heading(width - margin, "end", "New tree", legend.new_caption(plan, comparison.scope))
+// The line under each of the three headings.
+type Captions { left: Text, middle: Text, right: Text }
+
+fn Captions.new(plan: Plan, comparison: Comparison) -> Captions {
+  Captions {
+    left: legend.old_caption(plan, comparison.scope),
+    middle: comparison.summary(),
+    right: legend.new_caption(plan, comparison.scope),
+  }
+}
+
+// The middle one is centered, so it needs the same room on both sides.
+fn Captions.width(self) -> Int {
+  text_width(@middle) + 2 * (margin + max(text_width(@left), text_width(@right)))
+}
+
+fn draw_headings(captions: Captions, width: Int) -> Html {
+  left = heading(margin, "start", "Old tree", captions.left)
+  middle = heading(width / 2, "middle", "Where everything goes", captions.middle)
+  right = heading(width - margin, "end", "New tree", captions.right)
   "{left}\n{middle}\n{right}"
 }
 

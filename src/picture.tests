@@ -149,6 +149,51 @@ test "the leaves with no destination are all drawn, and marked" (seed: u32, step
   expect marked.map(shape => shape.title).sorted() == expected.sorted()
 }
 
+// The elements of a listing, from its heading down. There are none if it isn't drawn.
+fn listing(svg: Str, id: Str) -> List<Text> {
+  if not svg.contains("<g id=\"{id}\">") { return [] }
+  between(svg, "<g id=\"{id}\">\n", "\n</g>").lines().map(line => "{line}")
+}
+
+fn words_of(element: Str) -> Text { between(element, ">", "<").replace("&gt;", ">") }
+
+fn listed(svg: Str, id: Str) -> List<Text> { listing(svg, id).map(line => words_of(line)) }
+
+fn dropped_paths(labels: [Shape]) -> List<Text> {
+  labels.filter(label => label.source.contains(">no destination<")).map(label => label.title)
+}
+
+test "each leaf with no destination is in the tree, or else in red below it" (
+  seed: u32,
+  steps: Steps,
+) {
+  for (files, only) in random_cases(seed) {
+    svg = drawn(files.plan(), steps, only)
+    in_tree = dropped_paths(shapes(svg, "old"))
+    dropped = files.old_leaves.filter(leaf => files.rows.all(row => row.0 != leaf))
+    below = listed(svg, "elsewhere").filter(line => line != "No destination elsewhere")
+    expect (in_tree + below).sorted() == dropped.map(leaf => leaf.join(" > ")).sorted()
+    expect svg.count("No destination elsewhere") == Int(not below.is_empty())
+    expect listing(svg, "elsewhere").all(line => line.contains(`fill="#c42b2b"`))
+
+    in_order =
+      shapes(drawn(files.plan(), Steps { untangle: false }), "old").sorted_by(label => label.y())
+    expect below == dropped_paths(in_order).filter(path => not in_tree.has(path))
+  }
+}
+
+test "the list below is in the tree's order, even if the file lists a section apart" {
+  svg = drawn(sample("A > a; B > b; A > c; d", "d", "d,d"), only: ["d"])
+  expect listed(svg, "elsewhere") == ["No destination elsewhere", "A > a", "A > c", "B > b"]
+}
+
+test "the picture names each path once" {
+  plan = sample("A > a; b", "A > a; b", "a,a; b,b")
+  expect listed(drawn(plan, only: ["b", "A\u{200b}  > a", "A", "A > a"]), "only")
+    == ["Showing only", "b", "A > a", "A"]
+  expect listed(drawn(plan), "only") == []
+}
+
 // The colors of a line's strokes, from the bottom one up.
 fn Shape.colors(self) -> Text {
   @source.split_text(`stroke="`).list()[1..].map(rest => rest[..7]).join(" ")
@@ -284,6 +329,60 @@ test "the page grows to hold long names" {
   check_curves_span_the_gap(svg)
 }
 
+// From the top down come the legend, the paths, the trees and the list, and then the page ends.
+fn check_listings_have_room(svg: Str) {
+  top = between(svg, "translate(0 ", ")").to_int() else panic("the trees are moved down")
+  band = between(svg, `<g id="legend">`, "\n</g>")
+  rows = (shapes(svg, "old") + shapes(svg, "new")).map(label => top + label.y()).sorted()
+  var spans: List<(Int, Int)> = [
+    (0, attribute(band, "rect", "y") + attribute(band, "rect", "height")),
+  ]
+  for id in ["only", "elsewhere"] {
+    if id == "elsewhere" { spans.push((rows[0] - 10, rows[rows.size - 1] + 10)) }
+    for line in listing(svg, id) {
+      (x, y) = (attribute(line, "text", "x"), attribute(line, "text", "y"))
+      expect 0 < x and x + text_width(words_of(line)) < attribute(svg, "svg", "width")
+      spans.push((y - font_size, y + 4))
+    }
+  }
+
+  height = attribute(svg, "svg", "height")
+  spans.push((height, height))
+  for at in 1..spans.size { expect spans[at - 1].1 < spans[at].0 }
+}
+
+test "the paths and the list are on the page, and off all else" (seed: u32, steps: Steps) {
+  for (files, only) in random_cases(seed) {
+    check_listings_have_room(drawn(files.plan(), steps, only))
+  }
+}
+
+test "the page grows to hold a long path, above or below" {
+  long = "W".repeat(300)
+  plan = sample("{long} > {long}; a", "a", "a,a")
+  check_listings_have_room(drawn(plan, only: ["a"]))
+  whole = sample("{long} > a", "{long} > a", "a,a")
+  check_listings_have_room(drawn(whole, only: [long, "{long} > a"]))
+}
+
+test "a department's long captions stay apart" {
+  names = List.filled_by(2000, at => "n{at}")
+  plan = sample(
+    names.map(name => "A > {name}; A > gone {name}").join("; "),
+    names.reversed().join("; "),
+    names.map(name => "{name},{name}").join("; "),
+  )
+  svg = drawn(plan, only: ["A"])
+  [left, middle, right] = svg.lines()[2..5]
+      .map(line => words_of(line.cut_text("</text>").1 else ""))
+    else panic("there are three captions")
+  expect (left, middle)
+    == ("4,000 of 4,000 categories, 2,000 with no destination", "0 crossings, down from 1,999,000")
+  room = (attribute(svg, "svg", "width") - text_width(middle)) / 2 - margin
+  expect text_width(left) < room and text_width(right) < room
+  expect Captions { left, middle, right }.width() > headings_width
+}
+
 test "a branch touches its parent, and no other section's fork" (seed: u32, steps: Steps) {
   svg = drawn(random_plan(seed), steps)
   for side in ["old", "new"] {
@@ -359,6 +458,12 @@ test "a name can't add markup" {
   expect not svg.contains("<b>") and not svg.contains("<script") and not svg.contains("]]>")
 }
 
+test "a name in a listing can't add markup" {
+  svg = drawn(sample("<b>R&D</b>; <i>", "a", "<i>,a"), only: ["<i>"])
+  expect svg.contains(">&lt;b&gt;R&amp;D&lt;/b&gt;<")
+  expect not svg.contains("<b>") and not svg.contains("<i>")
+}
+
 // A viewer orders what's between these two characters by itself, apart from the text around it.
 fn isolated(name: Str) -> Text { "\u{2068}{name}\u{2069}" }
 
@@ -396,6 +501,10 @@ test "wherever a right-to-left name is written, it's isolated" (
     svg = drawn(files.with_name(name).plan(), steps)
     expect svg.count(name) == drawn(files.with_name("?").plan(), steps).count("?")
     expect svg.count(isolated(name)) == svg.count(name)
+
+    renamed = files.with_name(name)
+    department = drawn(renamed.plan(), steps, renamed.random_paths(seed))
+    expect department.count(isolated(name)) == department.count(name)
   }
 }
 

@@ -115,8 +115,10 @@ pub fn Tree.lineage(self, id: Id) -> List<Id> {
   ids.reversed()
 }
 
+pub fn Tree.path_names(self, id: Id) -> List<Text> { @lineage(id).map(at => @names[at]) }
+
 // Returns a category's full name, such as "Home > Kitchen > Pans".
-pub fn Tree.path(self, id: Id) -> Text { @lineage(id).map(at => @names[at]).join(" > ") }
+pub fn Tree.path(self, id: Id) -> Text { @path_names(id).join(" > ") }
 
 // Returns the number of leaves in each category. A leaf counts itself.
 pub fn Tree.leaf_counts(self) -> List<Int> { @count_leaves(_ => true) }
