@@ -104,6 +104,18 @@ fn categories(tree: Tree, scope: Scope, shown: [Bool]) -> Text {
   "{count_shown(shown, id => tree.is_leaf(id)).with_commas()} of {total}"
 }
 
+// How a department's line on standard error ends. Its words are the same whatever the numbers.
+pub fn summary_ending(plan: Plan, scope: Scope) -> Text {
+  if not scope.is_department() { return "" }
+  "; showing {share(plan.old_tree, scope.in_old)} old categories "
+    + "and {share(plan.new_tree, scope.in_new)} new"
+}
+
+fn share(tree: Tree, shown: [Bool]) -> Text {
+  count = count_shown(shown, id => tree.is_leaf(id))
+  "{count.with_commas()} of {tree.leaf_counts()[root].with_commas()}"
+}
+
 fn count_shown(shown: [Bool], passes: fn(Id) -> Bool) -> Int {
   var count = 0
   for id, is_shown in shown {

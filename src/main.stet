@@ -1,4 +1,4 @@
-// tangle OLD NEW LINKS [-o FILE]
+// tangle OLD NEW LINKS [-o FILE] [--only PATH]...
 //
 // Reads the three files, and prints or saves the picture. Exits with 1 for a mistake in an input,
 // with 2 for a wrong command line or a file that can't be read, and with 3 if the output was lost.
@@ -6,11 +6,12 @@ import cli
 import io
 import system
 import ./comparison { Steps, compare }
+import ./department { find_scope }
+import ./legend
 import ./links
 import ./outline { Mistake }
 import ./picture
 import ./plan { Plan }
-import ./scope { Scope }
 
 // Draws a store's old and new category trees face to face, with their links untangled.
 data Options {
@@ -20,10 +21,12 @@ data Options {
   out: cli.File?,      // save the SVG here instead of printing it
   expand: Bool,        // collapse no sections
   keep_order: Bool,    // leave the branches in the files' order
+  // show just this category and what's linked to it, as in "Home > Kitchen"
+  only: List<cli.AnyText>,
 }
 
 Options is cli.Cli {
-  old_tree as "OLD", new_tree as "NEW", links as "LINKS", out as "-o --out"
+  old_tree as "OLD", new_tree as "NEW", links as "LINKS", out as "-o --out", only as "--only PATH"
 }
 
 type Failure { exit_code: u8, message: Text }
@@ -55,16 +58,17 @@ fn write_picture(options: Options, svg: Str) {
 
 fn run(options: Options) {
   plan = read_plan(options)
-  comparison = compare(plan, Scope.whole(plan), Steps {
-    collapse: not options.expand,
-    untangle: not options.keep_order,
-  })
+  scope = find_scope(plan, options.only.map(path => path.text())) catch e {
+    fail Failure { exit_code: 2, message: "--only \"{e.given}\": {e.reason}" }
+  }
 
+  comparison =
+    compare(plan, scope, Steps { collapse: not options.expand, untangle: not options.keep_order })
   write_picture(options, picture.draw(plan, comparison)) catch io.Error(e) {
     fail Failure { exit_code: 3, message: "can't write the picture: {e}" }
   }
 
-  io.print_error(comparison.summary())
+  io.print_error(comparison.summary() + legend.summary_ending(plan, scope))
 }
 
 fn main() -> u8 {

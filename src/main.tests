@@ -201,3 +201,227 @@ test "tabs are spacing elsewhere, and paths may all be indented alike" with scen
     "move: Video &gt; TVs &gt; Wall Mounts → Video &gt; Wall Mounts",
   )
 }
+
+const old_store = """
+  Home
+    Kitchen
+      Pans
+      Knives
+      Lunch Boxes
+    Lamps
+    Garden
+      Seeds
+      Hoses
+  Electronics
+    Audio
+      Headphones
+      Speakers
+    Smart Lights
+    MP3 Players
+  Office
+    Pens
+    Desk Lamps
+    Fax Machines
+  """
+
+const new_store = """
+  Office
+    Lunch Boxes
+    Pens
+  Tech
+    Audio
+      Speakers
+      Headphones
+    Smart Home
+    Drones
+  Home
+    Kitchen
+      Knives
+      Pans
+    Lighting
+  Outdoors
+    Garden
+      Hoses
+      Seeds
+  """
+
+const store_links = """
+  old,new
+  Pans,Pans
+  Knives,Knives
+  Lunch Boxes,Lunch Boxes
+  Lamps,Lighting
+  Seeds,Seeds
+  Hoses,Hoses
+  Headphones,Headphones
+  Speakers,Speakers
+  Smart Lights,Smart Home
+  Smart Lights,Lighting
+  Pens,Pens
+  Desk Lamps,Lighting
+  """
+
+fn with_store(scene: fn()) {
+  files = [("old", old_store), ("new", new_store), ("links", store_links)]
+  scenarios.run(main, autostart: false, files: files.map(x => (x.0, x.1.bytes)), scene)
+}
+
+// Expects this line on standard error, and returns the saved picture with each ">" unescaped.
+fn department(options: Str, summary: Str) -> Text {
+  expect run_command("old new links {options} -o plan.svg")
+    == CommandResult { stderr: "{summary}\n" }
+  (read_file("plan.svg") else panic("it was saved")).replace("&gt;", ">")
+}
+
+// The lines of one of a picture's groups.
+fn group(svg: Str, id: Str) -> List<Text> {
+  (_, some(rest)) = svg.cut_text("<g id=\"{id}\">\n") else return []
+  "\n{rest}".cut_text("\n</g>").0.lines().filter(line => line != "").map(line => "{line}")
+}
+
+fn title(element: Str) -> Text { element.trim_prefix("<g><title>").cut_text("</title>").0 }
+
+fn titles(svg: Str, id: Str) -> List<Text> { group(svg, id).map(line => title(line)).sorted() }
+
+fn element(svg: Str, id: Str, named: Str) -> Text {
+  group(svg, id).first_where(line => title(line) == named) else panic("{named} isn't drawn")
+}
+
+fn listed_below(svg: Str) -> List<Text> {
+  group(svg, "elsewhere").map(line => "{(line.cut('>').1 else "").trim_suffix("</text>")}")
+}
+
+const heading = "No destination elsewhere"
+const blue = "#1670c9"
+
+test "a department shows what leaves it, and lists what's dropped elsewhere" with scenarios {
+  with_store(() => {
+    svg = department(
+      "--only 'Home > Kitchen'",
+      "0 crossings, down from 3; showing 3 of 13 old categories and 3 of 11 new",
+    )
+    expect titles(svg, "links").has("move: Home > Kitchen > Lunch Boxes → Office > Lunch Boxes")
+    expect element(svg, "new", "Office").contains(">1 of 2 shown<")
+    expect listed_below(svg) == [heading, "Electronics > MP3 Players", "Office > Fax Machines"]
+  })
+}
+
+test "a department's splits and merges appear whole" with scenarios {
+  with_store(() => {
+    svg = department(
+      "--only Office --keep-order",
+      "4 crossings; showing 6 of 13 old categories and 4 of 11 new",
+    )
+    expect titles(svg, "links").count(link => link.ends_with("→ Home > Lighting")) == 3
+    expect titles(svg, "links").count(link => link.contains("Smart Lights →")) == 2
+    expect listed_below(svg) == [heading, "Electronics > MP3 Players"]
+    expect svg.contains(">6 of 13 categories, 1 with no destination<")
+  })
+}
+
+test "a renamed department is shown under both names" with scenarios {
+  with_store(() => {
+    svg = department(
+      "--only Electronics --keep-order",
+      "2 crossings; showing 6 of 13 old categories and 5 of 11 new",
+    )
+    expect element(svg, "old", "Electronics").contains(blue)
+    expect element(svg, "new", "Tech").contains(blue)
+    expect element(svg, "old", "Electronics > Audio").contains(">2 inside<")
+    expect element(svg, "new", "Tech > Drones").contains(">new<")
+  })
+}
+
+test "a move doesn't become a rename when it's all that's shown" with scenarios {
+  with_store(() => {
+    svg = department(
+      "--only Outdoors --keep-order",
+      "0 crossings; showing 2 of 13 old categories and 2 of 11 new",
+    )
+    expect titles(svg, "links") == ["move: Home > Garden → Outdoors > Garden"]
+    expect group(svg, "links")[0].contains(`stroke="#dd7500" stroke-width="6"`)
+    expect not element(svg, "old", "Home").contains(blue)
+    expect not element(svg, "new", "Outdoors").contains(blue)
+  })
+}
+
+test "a section doesn't collapse when just its shown part matches" with scenarios {
+  with_store(() => {
+    svg = department(
+      "--only 'Home > Kitchen > Pans' --only 'Home  >  Kitchen > Knives' "
+        + "--only 'Home > Kitchen > Pans' --keep-order",
+      "1 crossing; showing 2 of 13 old categories and 2 of 11 new",
+    )
+    expect titles(svg, each("old", "new"))
+      == ["Home", "Home > Kitchen", "Home > Kitchen > Knives", "Home > Kitchen > Pans"]
+  })
+}
+
+test "a matching section stays open when it's partly shown" with scenarios {
+  with_store(() => {
+    svg = department(
+      "--only 'Tech > Audio > Speakers'",
+      "0 crossings; showing 1 of 13 old categories and 1 of 11 new",
+    )
+    expect element(svg, "new", "Tech > Audio").contains(">1 of 2 shown<")
+    expect titles(svg, "links")
+      == ["unchanged: Electronics > Audio > Speakers → Tech > Audio > Speakers"]
+    expect group(svg, "links")[0].contains(`stroke="#b8c1cb"`) and svg.contains(">1 rename<")
+  })
+}
+
+test "either side may be empty" with scenarios {
+  with_store(() => {
+    dropped = department(
+      "--only 'Office > Fax Machines'",
+      "0 crossings; showing 1 of 13 old categories and 0 of 11 new",
+    )
+    expect element(dropped, "old", "Office > Fax Machines").contains(`fill="#c42b2b"`)
+    expect titles(dropped, "new") == []
+
+    added = department(
+      "--only 'Tech > Drones'",
+      "0 crossings; showing 0 of 13 old categories and 1 of 11 new",
+    )
+    expect titles(added, "old") == [] and titles(added, "new") == ["Tech", "Tech > Drones"]
+  })
+}
+
+test "a department can be expanded" with scenarios {
+  with_store(() => {
+    _ = department(
+      "--expand --only Outdoors",
+      "0 crossings, down from 1; showing 2 of 13 old categories and 2 of 11 new",
+    )
+  })
+}
+
+test "the ending has the same words when all of one category is shown" with scenarios {
+  with_tool(() => {
+    expect run_on(["-a", "-a", "old,new\n-a,-a"]).stderr == "0 crossings\n"
+    expect run_command("old new links --only -a").stderr
+      == "0 crossings; showing 1 of 1 old categories and 1 of 1 new\n"
+  })
+}
+
+test "a wrong path is quoted, and nothing is written" with scenarios {
+  with_store(() => {
+    (path, reason) = each(
+      ("Kitchen", "neither tree has a category with that full path"),
+      ("", "it's blank"),
+      ("Home >  > Kitchen", `a name is missing beside a ">"`),
+    )
+    expected = failure(2, "--only \"{path}\": {reason}")
+    expect run_command("old new links --only Office --only '{path}'") == expected
+    expect run_command("old new links --only '{path}' -o plan.svg") == expected
+    expect read_file("plan.svg") is none
+  })
+}
+
+test "a mistake outside the department is still a mistake" with scenarios {
+  with_store(() => {
+    write_file("links", "{store_links}\nMP3 Players,Pagers")
+    expect run_command("old new links --only {each("Outdoors", "Nowhere")}")
+      == failure(1, `links:14: "Pagers" isn't a lowest category of the new tree`)
+  })
+}
