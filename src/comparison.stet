@@ -104,6 +104,7 @@ spec fn has_no_destination(plan: Plan, id: Id) -> Bool {
 // Lists the old leaves with no destination that aren't shown. A file may list a section's leaves
 // apart, so their ids aren't in the tree's order.
 fn dropped_elsewhere(plan: Plan, scope: Scope) -> List<Id> {
+  if scope.in_old.all(is_shown => is_shown) { return [] }
   all_open = View { branches: plan.old_tree.children }
   all_open.rows().filter(id => plan.is_dropped(id) and not scope.in_old[id])
 }
