@@ -6,7 +6,7 @@ import ./scope { Scope }
 import ./tree { Id }
 import ./twins { Twins, find_twins, no_twins }
 import ./untangle { untangle }
-import ./view { View }
+import ./view { View, open_views_hide_nothing, shown_views_are_of }
 
 pub data Steps { collapse: Bool = true, untangle: Bool = true }
 
@@ -76,6 +76,9 @@ pub fn compare(plan: Plan, scope: Scope, steps: Steps) -> Comparison {
   twins = if steps.collapse { find_twins(plan, scope) } else { no_twins(plan) }
   start = Diagram(plan, scope, twins)
   diagram = if steps.untangle { untangle(start) } else { copy start }
+  prove diagram.shows(plan, scope, twins)
+  proof shown_views_are_of(diagram.left, plan.old_tree, scope.in_old, twins.of_old)
+  proof shown_views_are_of(diagram.right, plan.new_tree, scope.in_new, twins.of_new)
   proof reordering_keeps_the_links(plan, scope, start, diagram)
   prove every id in 1..plan.old_tree.size() {
     if plan.old_tree.is_leaf(id) and not plan.links.any(link => link.source == id) {
@@ -85,10 +88,21 @@ pub fn compare(plan: Plan, scope: Scope, steps: Steps) -> Comparison {
     dropped_leaves_have_rows(plan, scope, twins, diagram, id)
   }
 
+  elsewhere = dropped_elsewhere(plan, scope)
+  prove if diagram.left.rows() returns rows {
+    every id in 1..plan.old_tree.size() {
+      if has_no_destination(plan, id) { (rows + elsewhere).count(other => other == id) == 1 }
+    }
+  } by {
+    if diagram.left.rows() returns rows {
+      drawn_or_listed_once(plan, scope, diagram.left, rows, elsewhere)
+    }
+  }
+
   Comparison {
     crossings: diagram.crossings(),
     crossings_at_first: start.crossings(),
-    dropped_elsewhere: dropped_elsewhere(plan, scope),
+    dropped_elsewhere: elsewhere,
     scope,
     twins,
     diagram,
@@ -104,9 +118,31 @@ spec fn has_no_destination(plan: Plan, id: Id) -> Bool {
 // Lists the old leaves with no destination that aren't shown. A file may list a section's leaves
 // apart, so their ids aren't in the tree's order.
 fn dropped_elsewhere(plan: Plan, scope: Scope) -> List<Id> {
+  proved require scope.in_old.size == plan.old_tree.size()
+  claim result.all_distinct(id => id)
+  claim every id: Id {
+    result.has(id) == (has_no_destination(plan, id) and not scope.in_old[id])
+  }
+
   if scope.in_old.all(is_shown => is_shown) { return [] }
   all_open = View { branches: plan.old_tree.children }
+  prove all_open.is_of(plan.old_tree)
+  prove every id in 0..plan.old_tree.size() { all_open.is_visible(plan.old_tree, id) } by {
+    open_views_hide_nothing(all_open, plan.old_tree, id)
+  }
+
   all_open.rows().filter(id => plan.is_dropped(id) and not scope.in_old[id])
+}
+
+proof fn drawn_or_listed_once(plan: Plan, scope: Scope, left: View, rows: [Id], listed: [Id]) {
+  require scope.is_of(plan), left.has_rows(plan.old_tree, rows), listed.all_distinct(id => id)
+  require every id in 1..plan.old_tree.size() {
+    if has_no_destination(plan, id) { rows.has(id) != listed.has(id) }
+  }
+
+  claim every id in 1..plan.old_tree.size() {
+    if has_no_destination(plan, id) { (rows + listed).count(other => other == id) == 1 }
+  }
 }
 
 pub fn Comparison.summary(self) -> Text {

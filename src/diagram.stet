@@ -3,10 +3,10 @@ part proofs/diagram
 
 import ./crossings { Line, count_crossings, crossing_pairs }
 import ./plan { Link, Plan }
-import ./scope { Scope }
+import ./scope { Scope, contents_are_shown, sections_follow }
 import ./tree { Id, Tree, containing_is_transitive, leaves_contain_nothing, root, sections_nest }
 import ./twins { Twins, matches }
-import ./view { View }
+import ./view { View, shown_views_are_of }
 
 pub data Diagram { left: View, right: View, links: List<Link> }
 
@@ -17,6 +17,7 @@ pub fn Diagram.new(plan: Plan, scope: Scope, twins: Twins) -> Diagram {
   claim if fits(plan, scope, twins) { result.carries(plan, scope) }
 
   left = View(plan.old_tree, scope.in_old, twins.of_old)
+  proof shown_views_are_of(left, plan.old_tree, scope.in_old, twins.of_old)
   rows = left.rows()
   diagram = Diagram {
     left,
@@ -24,6 +25,7 @@ pub fn Diagram.new(plan: Plan, scope: Scope, twins: Twins) -> Diagram {
     links: links_from(plan, twins, rows),
   }
 
+  proof shown_views_are_of(diagram.right, plan.new_tree, scope.in_new, twins.of_new)
   proof if fits(plan, scope, twins) { rows_carry_the_links(plan, scope, twins, diagram, rows) }
   diagram
 }

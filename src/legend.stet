@@ -22,11 +22,10 @@ fn Tally.new(plan: Plan, scope: Scope, counterparts: Counterparts) -> Tally {
     .count(id => scope.in_new.get(id) == true and plan.links.count(link => link.target == id) > 1)
   claim result.has_both == (links_of_kind(plan, scope, :split_and_merge) > 0)
 
-  changes = plan.links
-    .filter(link => scope.in_old[link.source])
-    .map(link => counterparts.change(plan, link))
+  changes = shown_changes(plan, scope, counterparts)
   renamed = counterparts.renamed_sections(plan)
     .filter(pair => scope.in_old[pair.source] or scope.in_new[pair.target])
+  proof count_range(changes, change => change == :split_and_merge)
   proof count_sources(renamed, plan.old_tree.size())
   proof count_same(
     range_list(0, plan.old_tree.size()),
@@ -34,13 +33,26 @@ fn Tally.new(plan: Plan, scope: Scope, counterparts: Counterparts) -> Tally {
     id => renamed.any(pair => pair.source == id),
   )
   Tally {
-    unchanged: changes.count(change => change is :unchanged),
-    renames: changes.count(change => change is :rename) + renamed.size,
-    moves: changes.count(change => change is :move),
+    unchanged: changes.count(change => change == :unchanged),
+    renames: changes.count(change => change == :rename) + renamed.size,
+    moves: changes.count(change => change == :move),
     splits: count_shown(scope.in_old, id => plan.targets[id].size > 1),
     merges: count_shown(scope.in_new, id => plan.sources[id].size > 1),
     has_both: changes.has(:split_and_merge),
   }
+}
+
+fn shown_changes(plan: Plan, scope: Scope, counterparts: Counterparts) -> List<Change> {
+  proved require scope.is_of(plan) and counterparts.are_of(plan)
+  claim every kind: Change {
+    result.count(change => change == kind) == links_of_kind(plan, scope, kind)
+  }
+
+  links = plan.links.filter(link => scope.in_old[link.source])
+  prove links == plan.links.filter(link => scope.touches(link))
+  changes = links.map(link => counterparts.change(plan, link))
+  prove changes == links.map(link => what_happened(plan, link))
+  changes
 }
 
 spec fn links_of_kind(plan: Plan, scope: Scope, change: Change) -> Int {
@@ -117,8 +129,12 @@ fn share(tree: Tree, shown: [Bool]) -> Text {
 }
 
 fn count_shown(shown: [Bool], passes: fn(Id) -> Bool) -> Int {
+  claim result == range_list(0, shown.size).count(id => shown[id] and passes(id))
+
   var count = 0
   for id, is_shown in shown {
+    invariant count == range_list(0, id).count(at => shown[at] and passes(at))
+
     if is_shown and passes(id) { count += 1 }
   }
 

@@ -46,13 +46,13 @@ pub spec fn Twins.is_sound(self, plan: Plan) -> Bool {
     }
 }
 
-// All of each category that has a twin is shown.
+// All of both twins is shown.
 pub spec fn Twins.are_shown(self, plan: Plan, scope: Scope) -> Bool {
   (every source, twin in @of_old {
-    if twin is not none { is_all_shown(plan.old_tree, scope.in_old, source) }
+    if twin is some(target) { is_shown_match(plan, scope, source, target) }
   })
     and every target, twin in @of_new {
-      if twin is not none { is_all_shown(plan.new_tree, scope.in_new, target) }
+      if twin is some(source) { is_shown_match(plan, scope, source, target) }
     }
 }
 

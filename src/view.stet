@@ -54,6 +54,11 @@ pub spec fn View.reorders(self, other: View) -> Bool {
     and every id, branches in @branches { is_permutation(branches, other.branches[id]) }
 }
 
+pub proof fn shown_views_are_of(view: View, tree: Tree, shown: [Bool], twins: [Id?]) {
+  require view.shows(tree, shown, twins)
+  claim view.is_of(tree)
+}
+
 // These categories include the root, and every branch of each of them.
 pub spec fn View.reaches(self, ids: [Id]) -> Bool {
   ids.has(root) and every id in ids {

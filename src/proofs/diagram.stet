@@ -1,4 +1,4 @@
-// Why each of a plan's links is in exactly one of its diagram's lines.
+// Why each shown link is in exactly one of its diagram's lines.
 part of diagram
 
 // A category's one line goes to its twin. If it has none, its lines are its links.
@@ -30,12 +30,20 @@ proof fn rows_carry_the_links(
   claim diagram.carries(plan, scope)
 
   prove every link in plan.links {
-    diagram.links.count(line => stands_for(plan, line, link)) == 1
+    diagram.links.count(line => stands_for(plan, line, link)) == Int(scope.touches(link))
   } by {
-    own = line_of(plan, twins, diagram.left, link)
-    link_has_a_line(plan, scope, twins, diagram, link)
-    prove every line in diagram.links { stands_for(plan, line, link) == (line == own) } by {
-      if stands_for(plan, line, link) { link_has_one_line(plan, twins, diagram, link, line, own) }
+    if scope.touches(link) {
+      own = line_of(plan, twins, diagram.left, link)
+      link_has_a_line(plan, scope, twins, diagram, link)
+      prove every line in diagram.links { stands_for(plan, line, link) == (line == own) } by {
+        if stands_for(plan, line, link) { link_has_one_line(plan, twins, diagram, link, line, own) }
+      }
+    } else {
+      prove every line in diagram.links { not stands_for(plan, line, link) } by {
+        if stands_for(plan, line, link) {
+          lines_hold_shown_links(plan, scope, twins, diagram, line, link)
+        }
+      }
     }
   }
 
@@ -48,6 +56,26 @@ proof fn rows_carry_the_links(
   }
 }
 
+proof fn lines_hold_shown_links(
+  plan: Plan,
+  scope: Scope,
+  twins: Twins,
+  diagram: Diagram,
+  line: Link,
+  link: Link,
+) {
+  require fits(plan, scope, twins), diagram.shows(plan, scope, twins)
+  require is_line(plan, twins, line), diagram.left.has_row(plan.old_tree, line.source)
+  require plan.links.has(link), stands_for(plan, line, link)
+  claim scope.touches(link)
+
+  if twins.of_old[line.source] is none {
+    leaves_contain_nothing(plan.old_tree, line.source, link.source)
+  } else {
+    contents_are_shown(plan.old_tree, scope.in_old, line.source, link.source)
+  }
+}
+
 // The nearest visible category at or above this one.
 spec fn shown_as(view: View, tree: Tree, id: Id) -> Id {
   decreases id
@@ -56,15 +84,18 @@ spec fn shown_as(view: View, tree: Tree, id: Id) -> Id {
   shown_as(view, tree, tree.parents[id])
 }
 
-proof fn is_shown_as_a_row(view: View, tree: Tree, id: Id) {
-  require view.branches.size == tree.size(), id < tree.size()
+proof fn is_shown_as_a_row(view: View, tree: Tree, shown: [Bool], twins: [Id?], id: Id) {
+  require view.shows(tree, shown, twins), sections_follow(tree, shown), id < tree.size(), shown[id]
   claim view.is_visible(tree, shown_as(view, tree, id))
     and tree.contains(shown_as(view, tree, id), id)
   claim shown_as(view, tree, id) == id
-    or (view.has_row(tree, shown_as(view, tree, id)) and not tree.is_leaf(shown_as(view, tree, id)))
+    or (view.has_row(tree, shown_as(view, tree, id))
+      and twins[shown_as(view, tree, id)] is not none)
   decreases id
 
-  if not view.is_visible(tree, id) { is_shown_as_a_row(view, tree, tree.parents[id]) }
+  if not view.is_visible(tree, id) {
+    is_shown_as_a_row(view, tree, shown, twins, tree.parents[id])
+  }
 }
 
 spec fn line_of(plan: Plan, twins: Twins, left: View, link: Link) -> Link {
@@ -77,12 +108,13 @@ spec fn line_of(plan: Plan, twins: Twins, left: View, link: Link) -> Link {
 
 proof fn link_has_a_line(plan: Plan, scope: Scope, twins: Twins, diagram: Diagram, link: Link) {
   require fits(plan, scope, twins), diagram.shows(plan, scope, twins), plan.links.has(link)
+  require scope.touches(link)
 
   spec line = line_of(plan, twins, diagram.left, link)
   claim diagram.left.has_row(plan.old_tree, line.source) and is_line(plan, twins, line)
   claim stands_for(plan, line, link)
 
-  is_shown_as_a_row(diagram.left, plan.old_tree, link.source)
+  is_shown_as_a_row(diagram.left, plan.old_tree, scope.in_old, twins.of_old, link.source)
   if twins.of_old[line.source] is not none { twins_contain_twins(plan, twins, line, link.source) }
 }
 
@@ -137,12 +169,13 @@ proof fn line_ends_at_a_row(plan: Plan, scope: Scope, twins: Twins, diagram: Dia
   parent = plan.new_tree.parents[line.target]
   prove twins.of_old[plan.old_tree.parents[line.source]] is none
   prove if twins.of_new[line.target] is some(source) { source == line.source }
+  prove scope.in_new[line.target]
   untwinned_is_visible(plan, scope, twins, diagram.right, parent)
 }
 
 proof fn untwinned_is_visible(plan: Plan, scope: Scope, twins: Twins, right: View, id: Id) {
   require fits(plan, scope, twins), right.shows(plan.new_tree, scope.in_new, twins.of_new)
-  require id < plan.new_tree.size(), twins.of_new[id] is none
+  require id < plan.new_tree.size(), twins.of_new[id] is none, scope.in_new[id]
   claim right.is_visible(plan.new_tree, id)
   decreases id
 

@@ -34,6 +34,14 @@ pub proof fn views_go_down(view: View, tree: Tree) {
   claim view.goes_down()
 }
 
+pub proof fn open_views_hide_nothing(view: View, tree: Tree, id: Id) {
+  require view.branches == tree.children, id < tree.size()
+  claim view.is_visible(tree, id)
+  decreases id
+
+  if id != root { open_views_hide_nothing(view, tree, tree.parents[id]) }
+}
+
 // All of an outline is in its section, and is that section or in one of the branches so far.
 proof fn outline_is_inside(view: View, tree: Tree, id: Id, count: Int, x: Id) {
   require view.is_of(tree), id < tree.size(), 0 <= count <= view.branches[id].size
