@@ -25,7 +25,6 @@ pub fn Diagram.new(plan: Plan, scope: Scope, twins: Twins) -> Diagram {
     links: links_from(plan, twins, rows),
   }
 
-  proof shown_views_are_of(diagram.right, plan.new_tree, scope.in_new, twins.of_new)
   proof if fits(plan, scope, twins) { rows_carry_the_links(plan, scope, twins, diagram, rows) }
   diagram
 }

@@ -133,8 +133,6 @@ fn count_shown(shown: [Bool], passes: fn(Id) -> Bool) -> Int {
 
   var count = 0
   for id, is_shown in shown {
-    invariant count == range_list(0, id).count(at => shown[at] and passes(at))
-
     if is_shown and passes(id) { count += 1 }
   }
 

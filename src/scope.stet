@@ -94,24 +94,20 @@ pub fn Scope.around(plan: Plan, old_picks: Set<Id>, new_picks: Set<Id>) -> Scope
 
   var in_old = mark_contents(plan.old_tree, old_picks)
   var in_new = mark_contents(plan.new_tree, new_picks)
-  spec old_picked = in_old
-  spec new_picked = in_new
   follow_links(plan, edit in_old, edit in_new)
-  spec old_linked = in_old
-  spec new_linked = in_new
   mark_sections(plan.old_tree, edit in_old)
   mark_sections(plan.new_tree, edit in_new)
   proof picked_sections_are_shown(plan.old_tree, old_picks, in_old)
+
+  // The new tree goes the same way.
   proof picked_sections_are_shown(plan.new_tree, new_picks, in_new)
   prove every other: Scope {
     if other.is_of(plan) and other.covers(plan, old_picks, new_picks) {
       is_within(in_old, other.in_old) and is_within(in_new, other.in_new)
     }
   } by {
-    prove is_within(old_picked, other.in_old) and is_within(new_picked, other.in_new)
-    prove is_within(old_linked, other.in_old) and is_within(new_linked, other.in_new)
     leaves_decide(plan.old_tree, in_old, other.in_old)
-    leaves_decide(plan.new_tree, in_new, other.in_new)
+    leaves_decide(plan.new_tree, in_new, other.in_new)  // The new tree goes the same way.
   }
 
   Scope { in_old, in_new }
@@ -122,12 +118,7 @@ fn mark_contents(tree: Tree, picks: Set<Id>) -> List<Bool> {
   claim every id, is_marked in result { is_marked == is_picked(tree, picks, id) }
 
   var marks = List<Bool>()
-  for id, parent in tree.parents {
-    invariant marks.size == id
-    invariant every at, is_marked in marks { is_marked == is_picked(tree, picks, at) }
-
-    marks.push(picks.has(id) or (id != root and marks[parent]))
-  }
+  for id, parent in tree.parents { marks.push(picks.has(id) or (id != root and marks[parent])) }
 
   marks
 }

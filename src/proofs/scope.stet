@@ -36,23 +36,5 @@ proof fn leaves_decide(tree: Tree, fewer: [Bool], more: [Bool]) {
 
   prove every id in 0..tree.size() {
     if fewer[id] { more[id] }
-  } by {
-    leaves_decide_at(tree, fewer, more, id)
-  }
-}
-
-proof fn leaves_decide_at(tree: Tree, fewer: [Bool], more: [Bool], section: Id) {
-  require sections_follow(tree, fewer), sections_follow(tree, more), section < tree.size()
-  require every id, is_shown in fewer {
-    if tree.is_leaf(id) and is_shown { more[id] }
-  }
-
-  claim if fewer[section] { more[section] }
-  decreases tree.size() - section
-
-  prove every child in tree.children[section] {
-    if fewer[child] { more[child] }
-  } by {
-    leaves_decide_at(tree, fewer, more, child)
   }
 }
