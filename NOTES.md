@@ -2,7 +2,10 @@
 
 ## Open questions
 
-None.
+- Should `--changed` leave out the old categories that have no destination? Its ticket says that
+  "every other category is left out of the picture", but SPEC.md says that they stay visible, and so
+  does rule 3, which the ticket doesn't name. For now they're left out of the trees, and listed below
+  them under "No destination elsewhere".
 
 ## Rules that must always hold
 
@@ -20,8 +23,11 @@ None.
 10. Putting any of the invisible characters below anywhere in any input never changes the picture,
     or whether and at which line a file is refused.
 11. A path in a tree always starts at the top of that tree.
-12. A department's picture never disagrees with the whole plan: every category shown has all of its
-    links, each as the same kind of change.
+12. A picture with `--only` or `--changed` never disagrees with the whole plan: every category shown
+    has all of its links, each as the same kind of change.
+13. Every blue, orange, green or purple line that's drawn without `--changed` is drawn with it too,
+    in the same color.
+14. A link that keeps its path, and isn't part of a split or a merge, is never drawn with `--changed`.
 
 ## Other rules
 
@@ -76,6 +82,10 @@ None.
 - The picture names each PATH once, in the order given, with its spacing tidied.
 - "No destination elsewhere" is in the order of the old tree's rows with `--keep-order`, so a
   section's categories stay together even if its file lists them apart.
-- With `--only`, standard error's line always ends as in "; showing 1 of 1,200 old categories and 0
-  of 1 new", and the captions always say "of", even if everything is shown.
+- With `--only` or `--changed`, standard error's line always ends as in "; showing 1 of 1,200 old
+  categories and 0 of 1 new", and the captions always say "of", even if everything is shown.
 - The files are read before any PATH, so a mistake in one exits with 1 even if a PATH is wrong too.
+- A link in a renamed section is changed, but the legend counts it as "unchanged", like its gray line.
+- With `--changed`, a category with no link is never in a tree, even if `--only` picks it. So the
+  captions, which don't count the list below, say "0 with no destination" and "0 new".
+- "Changed links only" comes under the legend, before any paths of `--only`, even with nothing to show.
