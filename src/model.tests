@@ -57,8 +57,24 @@ fn is_picked(leaf: [Text], picks: [Names]) -> Bool {
   picks.any(pick => leaf == pick or is_inside(leaf, pick))
 }
 
-// Returns the lowest categories and the links that are shown for these paths of --only, if any.
-pub fn shown(files: Files, only: [Text]) -> Files {
+// Returns the lowest categories and the links that are shown for these paths of --only, if any,
+// with or without --changed.
+pub fn shown(files: Files, only: [Text], changed: Bool = false) -> Files {
+  part = department(files, only)
+  if not changed { return part }
+  rows = part.rows.filter(((from, to)) => is_changed(files, from, to))
+  Files {
+    old_leaves: part.old_leaves.filter(leaf => rows.any(row => row.0 == leaf)),
+    new_leaves: part.new_leaves.filter(leaf => rows.any(row => row.1 == leaf)),
+    rows,
+  }
+}
+
+fn is_changed(files: Files, from: Names, to: Names) -> Bool {
+  from != to or change(files, from, to) is :split | :merge | :split_and_merge
+}
+
+fn department(files: Files, only: [Text]) -> Files {
   if only.is_empty() { return files }
   named: List<Names> = only.map(path => path.split_text(" > ").map(word => "{word}"))
   var old_picks = copy named, new_picks = copy named

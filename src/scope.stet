@@ -1,4 +1,4 @@
-// The part of a plan that a picture shows, which is all of it or one department.
+// The part of a plan that a picture shows, which may be all of it.
 part proofs/scope
 
 import ./plan { Link, Plan }
@@ -168,6 +168,20 @@ spec fn adds_only_linked(
       is_within(in_old, other.in_old) and is_within(in_new, other.in_new)
     }
   }
+}
+
+// Shows the ends of these links, and the sections above them.
+pub fn Scope.of_links(plan: Plan, links: [Link]) -> Scope {
+  var in_old = List.filled(plan.old_tree.size(), false)
+  var in_new = List.filled(plan.new_tree.size(), false)
+  for link in links {
+    in_old[link.source] = true
+    in_new[link.target] = true
+  }
+
+  mark_sections(plan.old_tree, edit in_old)
+  mark_sections(plan.new_tree, edit in_new)
+  Scope { in_old, in_new }
 }
 
 fn mark_sections(tree: Tree, edit marks: List<Bool>) {
