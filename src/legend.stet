@@ -112,13 +112,13 @@ pub fn new_caption(plan: Plan, scope: Scope) -> Text {
 
 fn categories(tree: Tree, scope: Scope, shown: [Bool]) -> Text {
   total = tree.leaf_counts()[root].with_noun("category", "categories")
-  if not scope.is_department() { return total }
+  if not scope.is_filtered() { return total }
   "{count_shown(shown, id => tree.is_leaf(id)).with_commas()} of {total}"
 }
 
-// How a department's line on standard error ends. Its words are the same whatever the numbers.
+// How standard error's line ends for part of a plan. Its words are the same whatever the numbers.
 pub fn summary_ending(plan: Plan, scope: Scope) -> Text {
-  if not scope.is_department() { return "" }
+  if not scope.is_filtered() { return "" }
   "; showing {share(plan.old_tree, scope.in_old)} old categories "
     + "and {share(plan.new_tree, scope.in_new)} new"
 }

@@ -1,4 +1,4 @@
-// A heading with a path on each line below it, for a department's picture.
+// A heading with a path on each line below it, for a picture of part of a plan.
 import markup
 import ./palette { Color }
 import ./typeface { isolate, text_width }

@@ -119,8 +119,8 @@ fn counted(count: Int, one: Str, many: Str) -> Text {
 }
 
 // Returns each entry's words, and the change whose color it has.
-pub fn legend(files: Files, only: [Text]) -> List<(Text, Change)> {
-  part = shown(files, only)
+pub fn legend(files: Files, only: [Text], changed: Bool) -> List<(Text, Change)> {
+  part = shown(files, only, changed)
   all = links(part)
   changes = all.map(((from, to)) => change(files, from, to))
   old_sections = sections(part.old_leaves).map(path => path.join(" > "))
@@ -140,15 +140,15 @@ pub fn legend(files: Files, only: [Text]) -> List<(Text, Change)> {
   listed
 }
 
-pub fn captions(files: Files, only: [Text]) -> List<Text> {
-  part = shown(files, only)
+pub fn captions(files: Files, only: [Text], changed: Bool) -> List<Text> {
+  part = shown(files, only, changed)
   dropped = part.old_leaves.count(leaf => files.rows.all(row => row.0 != leaf))
   added = part.new_leaves.count(leaf => files.rows.all(row => row.1 != leaf))
   [
     (part.old_leaves.size, files.old_leaves.size, "{dropped} with no destination"),
     (part.new_leaves.size, files.new_leaves.size, "{added} new"),
   ].map(((count, total, rest)) => {
-    start = if only.is_empty() { "" } else { "{count} of " }
+    start = if only.is_empty() and not changed { "" } else { "{count} of " }
     "{start}{counted(total, "category", "categories")}, {rest}"
   })
 }

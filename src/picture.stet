@@ -9,12 +9,14 @@ import ./legend
 import ./listing { Listing }
 import ./palette { Color, color_of }
 import ./plan { Plan }
+import ./scope { Scope }
 import ./tree { Id, Tree, root }
 import ./typeface { family, font_size, isolate, text_width }
 
 const margin = 32
 const headings_width = 860
 const header_height = 116
+const notice_height = 28
 const swatch = 26  // the length of a legend's sample line
 const inset = 8    // between the labels and the ends of the lines
 const corner = 7   // the radius of a branch's bend
@@ -59,15 +61,16 @@ pub fn draw(plan: Plan, comparison: Comparison) -> Text {
   dropped = comparison.dropped_elsewhere.map(id => plan.old_tree.path_names(id))
   below = Listing("elsewhere", "No destination elsewhere", :red, dropped)
   header_width = max(headings_width, legend_width(entries))
-  department_width = if scope.is_department() {
+  filtered_width = if scope.is_filtered() {
     max(captions.width(), max(above.width(), below.width()))
   } else {
     0
   }
 
-  width = max(layout.left.width + gap + layout.right.width, max(header_width, department_width))
+  width = max(layout.left.width + gap + layout.right.width, max(header_width, filtered_width))
     + 2 * margin
-  top = header_height + above.height()
+  paths_top = header_height + if scope.is_changed_only { notice_height } else { 0 }
+  top = paths_top + above.height()
   height = top + layout.height + below.height() + margin / 2
   left = Half {
     tree: plan.old_tree,
@@ -98,7 +101,7 @@ pub fn draw(plan: Plan, comparison: Comparison) -> Text {
     {draw_headings(captions, width)}
     <g id="legend">
     {draw_legend(entries, width)}</g>
-    {above.draw(margin, header_height)}<g transform="translate(0 {top})">
+    {draw_notice(scope)}{above.draw(margin, paths_top)}<g transform="translate(0 {top})">
     <g id="old">
     {left.draw()}</g>
     <g id="new">
@@ -138,6 +141,17 @@ fn draw_headings(captions: Captions, width: Int) -> Html {
 fn heading(x: Int, anchor: Str, title: Str, caption: Str) -> Html {
   """
     <text x="{x}" y="42" text-anchor="{anchor}" font-size="19" font-weight="bold" fill="{Color.plain.ink}">{title}</text><text x="{x}" y="62" text-anchor="{anchor}" fill="{Color.quiet.ink}">{caption}</text>
+    """
+}
+
+// This goes just under the legend.
+fn draw_notice(scope: Scope) -> Html {
+  if not scope.is_changed_only { return "" }
+  """
+    <g id="changed">
+    <text x="{margin}" y="{header_height + 20}" font-weight="bold" fill="{Color.plain.ink}">Changed links only</text>
+    </g>
+
     """
 }
 

@@ -3,6 +3,7 @@ import unicode
 import ./comparison { Steps, compare }
 import ./department { find_scope }
 import ./model
+import ./redirects { keep_changed }
 import ./samples { Files, Names, grouped, random_files, random_plan, sample }
 
 // A category or a link, with the numbers of its first path.
@@ -38,19 +39,31 @@ fn titled(shapes: [Shape], title: Str) -> Shape {
   only
 }
 
-fn drawn(plan: Plan, steps: Steps = Steps {}, only: [Text] = []) -> Text {
-  draw(plan, compare(plan, find_scope(plan, only), steps))
+fn scope_of(plan: Plan, only: [Text], changed: Bool) -> Scope {
+  scope = find_scope(plan, only)
+  if changed { keep_changed(plan, scope) } else { scope }
 }
 
-// Each random plan, once whole and once with some paths for --only.
-fn random_cases(seed: u32) -> List<(Files, List<Text>)> {
-  random_files(seed).flat_map(files => [(files, List<Text>()), (files, files.random_paths(seed))])
+fn drawn(plan: Plan, steps: Steps = Steps {}, only: [Text] = [], changed: Bool = false) -> Text {
+  draw(plan, compare(plan, scope_of(plan, only, changed), steps))
+}
+
+// Each random plan, with and without some paths for --only, and with and without --changed.
+fn random_cases(seed: u32) -> List<(Files, List<Text>, Bool)> {
+  var cases = List<(Files, List<Text>, Bool)>()
+  for files in random_files(seed) {
+    for only in [List<Text>(), files.random_paths(seed)] {
+      for changed in [false, true] { cases.push((files, only, changed)) }
+    }
+  }
+
+  cases
 }
 
 test "the count is that of the curves that cross" (seed: u32, steps: Steps) {
-  for (files, only) in random_cases(seed) {
+  for (files, only, changed) in random_cases(seed) {
     plan = files.plan()
-    comparison = compare(plan, find_scope(plan, only), steps)
+    comparison = compare(plan, scope_of(plan, only, changed), steps)
     svg = draw(plan, comparison)
     curves = shapes(svg, "links")
     var crossings = 0
@@ -82,8 +95,8 @@ test "each category's branch comes from its own parent" (seed: u32, steps: Steps
 fn Shape.contains(self, other: Shape) -> Bool { "{other.title} >".starts_with("{@title} >") }
 
 test "each shown leaf is in one row, and a section's rows stay together" (seed: u32, steps: Steps) {
-  for (files, only) in random_cases(seed) {
-    (svg, shown) = (drawn(files.plan(), steps, only), model.shown(files, only))
+  for (files, only, changed) in random_cases(seed) {
+    (svg, shown) = (drawn(files.plan(), steps, only, changed), model.shown(files, only, changed))
     for (side, leaves) in [("old", shown.old_leaves), ("new", shown.new_leaves)] {
       labels = shapes(svg, side)
       rows = labels
@@ -114,8 +127,8 @@ test "only what's shown is drawn, and a partly shown section is open and says so
   seed: u32,
   steps: Steps,
 ) {
-  for (files, only) in random_cases(seed) {
-    (svg, shown) = (drawn(files.plan(), steps, only), model.shown(files, only))
+  for (files, only, changed) in random_cases(seed) {
+    (svg, shown) = (drawn(files.plan(), steps, only, changed), model.shown(files, only, changed))
     whole = drawn(files.plan(), steps)
     for (side, leaves, all) in [
       ("old", shown.old_leaves, files.old_leaves),
@@ -167,8 +180,8 @@ test "each leaf with no destination is in the tree, or else in red below it" (
   seed: u32,
   steps: Steps,
 ) {
-  for (files, only) in random_cases(seed) {
-    svg = drawn(files.plan(), steps, only)
+  for (files, only, changed) in random_cases(seed) {
+    svg = drawn(files.plan(), steps, only, changed)
     in_tree = dropped_paths(shapes(svg, "old"))
     dropped = files.old_leaves.filter(leaf => files.rows.all(row => row.0 != leaf))
     below = listed(svg, "elsewhere").filter(line => line != "No destination elsewhere")
@@ -194,6 +207,13 @@ test "the picture names each path once" {
   expect listed(drawn(plan), "only") == []
 }
 
+test "the picture says so when it has just the changed links, even if that's all or none" {
+  plan = sample("A > a", each("A > a", "B > a"), "a,a")
+  only: List<Text> = each([], ["A"])
+  expect listed(drawn(plan, only: only, changed: true), "changed") == ["Changed links only"]
+  expect not drawn(plan, only: only).contains("Changed links only")
+}
+
 // The colors of a line's strokes, from the bottom one up.
 fn Shape.colors(self) -> Text {
   @source.split_text(`stroke="`).list()[1..].map(rest => rest[..7]).join(" ")
@@ -208,11 +228,11 @@ table colors(change: Change) -> Str {
   :split_and_merge => "#00936a #ad3fa8"
 }
 
-fn check_links(files: Files, only: [Text], svg: Str) {
+fn check_links(files: Files, only: [Text], changed: Bool, svg: Str) {
   (old_labels, new_labels, curves) = (shapes(svg, "old"), shapes(svg, "new"), shapes(svg, "links"))
   renamed = model.renamed_sections(files)
   var used = Set<Text>()
-  for (source, target) in model.shown(files, only).rows {
+  for (source, target) in model.shown(files, only, changed).rows {
     (from, to) = (source.join(" > "), target.join(" > "))
     start = nearest(old_labels, from)
     end = nearest(new_labels, to)
@@ -235,14 +255,43 @@ test "each shown link has one curve between its labels, in its color, and there'
   seed: u32,
   steps: Steps,
 ) {
-  for (files, only) in random_cases(seed) {
-    check_links(files, only, drawn(files.plan(), steps, only))
+  for (files, only, changed) in random_cases(seed) {
+    check_links(files, only, changed, drawn(files.plan(), steps, only, changed))
+  }
+}
+
+// Each line that isn't gray, with its colors.
+fn colored_lines(svg: Str) -> List<(Text, Text)> {
+  shapes(svg, "links")
+    .map(line => (line.title, line.colors()))
+    .filter(((_, ink)) => ink != colors(:unchanged))
+    .sorted()
+}
+
+test "the colored lines are the same with --changed as without it" (seed: u32, steps: Steps) {
+  for (files, only, changed) in random_cases(seed) {
+    if not changed { continue }
+    expect colored_lines(drawn(files.plan(), steps, only, changed: true))
+      == colored_lines(drawn(files.plan(), steps, only))
+  }
+}
+
+test "with --changed, only a split's or a merge's line keeps its path" (seed: u32, steps: Steps) {
+  for (files, only, changed) in random_cases(seed) {
+    if not changed { continue }
+    for title in link_titles(drawn(files.plan(), steps, only, changed)) {
+      (from, to) = (between(title, ": ", " → "), between(title, " → ", "\n"))
+      if from == to {
+        expect model.links(files).count(row => row.0.join(" > ") == from or row.1.join(" > ") == to)
+          > 1
+      }
+    }
   }
 }
 
 test "the blue sections are the renamed ones" (seed: u32, steps: Steps) {
-  for (files, only) in random_cases(seed) {
-    svg = drawn(files.plan(), steps, only)
+  for (files, only, changed) in random_cases(seed) {
+    svg = drawn(files.plan(), steps, only, changed)
     renamed = model.renamed_sections(files)
     for (side, paths) in [
       ("old", renamed.map(pair => pair.0)),
@@ -256,8 +305,8 @@ test "the blue sections are the renamed ones" (seed: u32, steps: Steps) {
 }
 
 test "the legend and the captions count what's shown" (seed: u32, steps: Steps) {
-  for (files, only) in random_cases(seed) {
-    svg = drawn(files.plan(), steps, only)
+  for (files, only, changed) in random_cases(seed) {
+    svg = drawn(files.plan(), steps, only, changed)
     lines = between(svg, `<g id="legend">`, "\n</g>").lines().filter(line => line.contains("<text"))
     listed = lines.map(
       line => (
@@ -265,8 +314,9 @@ test "the legend and the captions count what's shown" (seed: u32, steps: Steps) 
         Shape { title: "", numbers: [], source: line }.colors(),
       )
     )
-    expect listed == model.legend(files, only).map(((text, change)) => (text, "{colors(change)}"))
-    for caption in model.captions(files, only) { expect svg.contains(">{caption}<") }
+    expect listed
+      == model.legend(files, only, changed).map(((text, change)) => (text, "{colors(change)}"))
+    for caption in model.captions(files, only, changed) { expect svg.contains(">{caption}<") }
   }
 }
 
@@ -317,8 +367,8 @@ fn check_labels_are_on_the_page(svg: Str) {
 }
 
 test "each label is on the page, with its own name inside it" (seed: u32, steps: Steps) {
-  for (files, only) in random_cases(seed) {
-    check_labels_are_on_the_page(drawn(files.plan(), steps, only))
+  for (files, only, changed) in random_cases(seed) {
+    check_labels_are_on_the_page(drawn(files.plan(), steps, only, changed))
   }
 }
 
@@ -329,7 +379,7 @@ test "the page grows to hold long names" {
   check_curves_span_the_gap(svg)
 }
 
-// From the top down come the legend, the paths, the trees and the list, and then the page ends.
+// From the top down come the legend, the notice, the paths, the trees, the list and the page's end.
 fn check_listings_have_room(svg: Str) {
   top = between(svg, "translate(0 ", ")").to_int() else panic("the trees are moved down")
   band = between(svg, `<g id="legend">`, "\n</g>")
@@ -337,8 +387,11 @@ fn check_listings_have_room(svg: Str) {
   var spans: List<(Int, Int)> = [
     (0, attribute(band, "rect", "y") + attribute(band, "rect", "height")),
   ]
-  for id in ["only", "elsewhere"] {
-    if id == "elsewhere" { spans.push((rows[0] - 10, rows[rows.size - 1] + 10)) }
+  for id in ["changed", "only", "elsewhere"] {
+    if id == "elsewhere" and not rows.is_empty() {
+      spans.push((rows[0] - 10, rows[rows.size - 1] + 10))
+    }
+
     for line in listing(svg, id) {
       (x, y) = (attribute(line, "text", "x"), attribute(line, "text", "y"))
       expect 0 < x and x + text_width(words_of(line)) < attribute(svg, "svg", "width")
@@ -352,8 +405,8 @@ fn check_listings_have_room(svg: Str) {
 }
 
 test "the paths and the list are on the page, and off all else" (seed: u32, steps: Steps) {
-  for (files, only) in random_cases(seed) {
-    check_listings_have_room(drawn(files.plan(), steps, only))
+  for (files, only, changed) in random_cases(seed) {
+    check_listings_have_room(drawn(files.plan(), steps, only, changed))
   }
 }
 
@@ -361,6 +414,7 @@ test "the page grows to hold a long path, above or below" {
   long = "W".repeat(300)
   plan = sample("{long} > {long}; a", "a", "a,a")
   check_listings_have_room(drawn(plan, only: ["a"]))
+  check_listings_have_room(drawn(plan, changed: true))
   whole = sample("{long} > a", "{long} > a", "a,a")
   check_listings_have_room(drawn(whole, only: [long, "{long} > a"]))
 }
@@ -623,8 +677,8 @@ test "grouping categories, or undoing that, moves them and renames nothing" (
 }
 
 test "a collapsed section's labels are blue just if its line is" (seed: u32) {
-  for (files, only) in random_cases(seed) {
-    svg = drawn(files.plan(), only: only)
+  for (files, only, changed) in random_cases(seed) {
+    svg = drawn(files.plan(), only: only, changed: changed)
     for line in shapes(svg, "links") {
       for (side, y) in [("old", line.start_y()), ("new", line.end_y())] {
         for label in shapes(svg, side) {

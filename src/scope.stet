@@ -9,10 +9,11 @@ pub data Scope {
   in_old: List<Bool>,
   in_new: List<Bool>,
   paths: List<List<Text>> = [],  // the names in each path that asked for this
+  is_changed_only: Bool = false,
 }
 
-// A department may happen to be all of the plan.
-pub fn Scope.is_department(self) -> Bool { not @paths.is_empty() }
+// Whether a part was asked for, which may happen to be all of the plan.
+pub fn Scope.is_filtered(self) -> Bool { @is_changed_only or not @paths.is_empty() }
 
 // A link is shown with both of its ends or not at all, and a section just with something in it.
 pub spec fn Scope.is_of(self, plan: Plan) -> Bool {
