@@ -1,4 +1,4 @@
-// tangle OLD NEW LINKS [-o FILE] [--only PATH]...
+// tangle OLD NEW LINKS [-o FILE] [--only PATH]... [--changed]
 //
 // Reads the three files, and prints or saves the picture. Exits with 1 for a mistake in an input,
 // with 2 for a wrong command line or a file that can't be read, and with 3 if the output was lost.
@@ -12,6 +12,7 @@ import ./links
 import ./outline { Mistake }
 import ./picture
 import ./plan { Plan }
+import ./redirects { keep_changed }
 
 // Draws a store's old and new category trees face to face, with their links untangled.
 data Options {
@@ -23,6 +24,7 @@ data Options {
   keep_order: Bool,    // leave the branches in the files' order
   // show just this category and what's linked to it, as in "Home > Kitchen"
   only: List<cli.AnyText>,
+  changed: Bool,  // show just the links whose path changes, and the splits and merges
 }
 
 Options is cli.Cli {
@@ -58,10 +60,11 @@ fn write_picture(options: Options, svg: Str) {
 
 fn run(options: Options) {
   plan = read_plan(options)
-  scope = find_scope(plan, options.only.map(path => path.text())) catch e {
+  var scope = find_scope(plan, options.only.map(path => path.text())) catch e {
     fail Failure { exit_code: 2, message: "--only \"{e.given}\": {e.reason}" }
   }
 
+  if options.changed { scope = keep_changed(plan, scope) }
   comparison =
     compare(plan, scope, Steps { collapse: not options.expand, untangle: not options.keep_order })
   write_picture(options, picture.draw(plan, comparison)) catch io.Error(e) {

@@ -425,3 +425,130 @@ test "a mistake outside the department is still a mistake" with scenarios {
       == failure(1, `links:14: "Pagers" isn't a lowest category of the new tree`)
   })
 }
+
+// The same store, with a destination for every old category.
+fn with_linked_store(scene: fn()) {
+  with_store(() => {
+    write_file("old", old_store.replace("\n  MP3 Players", "").replace("\n  Fax Machines", ""))
+    scene()
+  })
+}
+
+const notice = ">Changed links only<"
+
+test "--changed shows just the links that lead somewhere new" with scenarios {
+  with_linked_store(() => {
+    svg = department(
+      "--changed --keep-order",
+      "6 crossings; showing 8 of 11 old categories and 7 of 11 new",
+    )
+    expect svg.contains(notice) and listed_below(svg) == []
+    expect ["Pans", "Knives", "Pens", "Drones"].all(name => not svg.contains(name))
+    expect element(svg, "old", "Electronics").contains(blue)
+    expect element(svg, "new", "Tech").contains(blue)
+    expect element(svg, "links", "unchanged: Electronics > Audio → Tech > Audio")
+      .contains(`stroke="#b8c1cb" stroke-width="6"`)
+    expect element(svg, "links", "move: Home > Garden → Outdoors > Garden")
+      .contains(`stroke="#dd7500" stroke-width="6"`)
+    expect element(svg, "old", "Home").contains(">4 of 6 shown<")
+  })
+}
+
+test "the changed links can be expanded" with scenarios {
+  with_linked_store(() => {
+    svg = department(
+      "--changed --expand --keep-order",
+      "15 crossings; showing 8 of 11 old categories and 7 of 11 new",
+    )
+    expect titles(svg, "old").has("Electronics > Audio > Speakers")
+    expect titles(svg, "new").has("Outdoors > Garden > Seeds")
+    expect not svg.contains(" inside<")
+  })
+}
+
+test "--changed with --only shows a department's changed links, if it has any" with scenarios {
+  with_linked_store(() => {
+    kitchen = department(
+      "--changed --only 'Home > Kitchen'",
+      "0 crossings; showing 1 of 11 old categories and 1 of 11 new",
+    )
+    expect titles(kitchen, "links") == ["move: Home > Kitchen > Lunch Boxes → Office > Lunch Boxes"]
+    expect kitchen.contains(notice) and kitchen.contains(">Home > Kitchen</text>")
+
+    pens = department(
+      "--changed --only 'Office > Pens'",
+      "0 crossings; showing 0 of 11 old categories and 0 of 11 new",
+    )
+    expect titles(pens, "old") == [] and titles(pens, "new") == []
+  })
+}
+
+// Runs --changed on an old tree, a new one and their links.
+fn changed_in(files: [Text], summary: Str) -> Text {
+  for at, name in ["old", "new", "links"] { write_file(name, files[at]) }
+  department("--changed", summary)
+}
+
+test "all of a split is changed, even the link that keeps its path" with scenarios {
+  with_tool(() => {
+    svg = changed_in(
+      [
+        "Clothing\n  Shoes\n  Hats\n",
+        "Clothing\n  Shoes\n  Boots\n  Hats\n",
+        "old,new\nShoes,Shoes\nShoes,Boots\nHats,Hats\n",
+      ],
+      "0 crossings; showing 1 of 2 old categories and 2 of 3 new",
+    )
+    expect group(svg, "links").map(line => line.contains(`stroke="#00936a"`)) == [true, true]
+    expect not svg.contains("Hats")
+  })
+}
+
+test "the changed links are untangled by themselves" with scenarios {
+  with_tool(() => {
+    svg = changed_in(
+      [
+        "Home\n  Mugs\n  Rugs\nOffice\n  Pens\n  Lamps\n",
+        "Home\n  Lamps\n  Rugs\nOffice\n  Pens\n  Mugs\n",
+        "old,new\nMugs,Mugs\nRugs,Rugs\nPens,Pens\nLamps,Lamps\n",
+      ],
+      "0 crossings, down from 1; showing 2 of 4 old categories and 2 of 4 new",
+    )
+    expect titles(svg, "links")
+      == ["move: Home > Mugs → Office > Mugs", "move: Office > Lamps → Home > Lamps"]
+    expect group(svg, "links").all(line => line.contains(`stroke="#dd7500"`))
+  })
+}
+
+test "with no changed link, there are still headings and a legend" with scenarios {
+  with_tool(() => {
+    svg = changed_in(
+      [
+        "Books\n  Fiction\n  Travel\n",
+        "Books\n  Travel\n  Fiction\n",
+        "old,new\nFiction,Fiction\nTravel,Travel\n",
+      ],
+      "0 crossings; showing 0 of 2 old categories and 0 of 2 new",
+    )
+    expect ["old", "new", "links"].all(id => group(svg, id) == [])
+    expect svg.contains(notice) and svg.contains(">Old tree<") and svg.contains(">New tree<")
+    for count in ["0 unchanged", "0 renames", "0 moves", "0 splits", "0 merges"] {
+      expect svg.contains(">{count}<")
+    }
+  })
+}
+
+test "--changed lists every category with no destination, even a picked one" with scenarios {
+  with_store(() => {
+    (options, summary) = each(
+      ("", "6 crossings; showing 8 of 13 old categories and 7 of 11 new"),
+      (
+        "--only 'Office > Fax Machines'",
+        "0 crossings; showing 0 of 13 old categories and 0 of 11 new",
+      ),
+    )
+    svg = department("--changed --keep-order {options}", summary)
+    expect listed_below(svg) == [heading, "Electronics > MP3 Players", "Office > Fax Machines"]
+    expect svg.count("MP3 Players") == 1 and not svg.contains(">no destination<")
+  })
+}

@@ -6,7 +6,7 @@ import ./tree { root }
 // Keeps just the changed links of a scope, their ends and the sections above those.
 pub fn keep_changed(plan: Plan, scope: Scope) -> Scope {
   links = plan.links.filter(link => scope.in_old[link.source] and leads_elsewhere(plan, link))
-  Scope { ..Scope.of_links(plan, links), paths: scope.paths, is_changed_only: true }
+  Scope { ..Scope.of_links(plan, links), paths: copy scope.paths, is_changed_only: true }
 }
 
 fn leads_elsewhere(plan: Plan, link: Link) -> Bool {

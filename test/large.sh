@@ -1,6 +1,6 @@
 #!/bin/sh
-# Runs the built program on a store with 50,000 lowest categories, whole and for one department,
-# and on a very deep tree.
+# Runs the built program on a store with 50,000 lowest categories: whole, for one department and for
+# its changed links. Then runs it on a very deep tree.
 set -eu
 
 awk 'function section(n) { return "D" int(n / 2000) " > A" int(n / 200) " > S" int(n / 10) }
@@ -42,6 +42,14 @@ grep -q '; showing 2,0[0-9][0-9] of 50,000 old categories and 2,0[0-9][0-9] of 4
 dropped=$(grep -c '>no destination<' department.svg)
 listed=$(grep -c '^<text.*"#c42b2b">D[0-9]' department.svg)
 [ "$dropped $listed" = "4 96" ] || { echo "$dropped are drawn and $listed are listed"; exit 1; }
+
+"$PROGRAM" --changed old.txt new.txt links.csv -o changed.svg 2> summary
+check_crossings changed.svg
+moved=$(awk -F , 'NR > 1 && $1 != $2' links.csv | wc -l)
+grep -q "; showing $moved of 50,000 old categories and $moved of 49,900 new\$" summary
+drawn=$(grep -c '^<g><title>[a-z ]*: ' changed.svg)
+listed=$(grep -c '^<text.*"#c42b2b">D[0-9]' changed.svg)
+[ "$drawn $listed" = "$moved 100" ] || { echo "$drawn lines are drawn and $listed listed"; exit 1; }
 
 awk 'BEGIN { for (n = 0; n < 2000; n++) printf "S > "; print "a" }' > deep.txt
 echo old,new > none.csv
