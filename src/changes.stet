@@ -328,7 +328,7 @@ pub fn Counterparts.renamed_sections(self, plan: Plan) -> List<Link> {
     .filter(pair => plan.old_tree.names[pair.source] != plan.new_tree.names[pair.target])
 }
 
-spec fn keeps_path(plan: Plan, link: Link) -> Bool {
+pub spec fn keeps_path(plan: Plan, link: Link) -> Bool {
   decreases link.source
 
   if link.source >= plan.old_tree.size() or link.target >= plan.new_tree.size() { return false }

@@ -173,6 +173,21 @@ spec fn adds_only_linked(
 
 // Shows the ends of these links, and the sections above them.
 pub fn Scope.of_links(plan: Plan, links: [Link]) -> Scope {
+  proved require every link in links { plan.links.has(link) }
+  claim sections_follow(plan.old_tree, result.in_old)
+  claim sections_follow(plan.new_tree, result.in_new)
+  claim every id, is_shown in result.in_old {
+    if plan.old_tree.is_leaf(id) {
+      is_shown == any link in links { link.source == id }
+    }
+  }
+
+  claim every id, is_shown in result.in_new {
+    if plan.new_tree.is_leaf(id) {
+      is_shown == any link in links { link.target == id }
+    }
+  }
+
   var in_old = List.filled(plan.old_tree.size(), false)
   var in_new = List.filled(plan.new_tree.size(), false)
   for link in links {
