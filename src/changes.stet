@@ -5,7 +5,8 @@ import ./diagram { stands_for }
 import ./plan { Link, Plan }
 import ./twins { matches }
 import ./tree {
-  Id, Tree, containing_is_transitive, leaves_contain_nothing, level_sections_share_nothing, root,
+  Id, Tree, containing_is_transitive, contents_are_deeper, leaves_contain_nothing,
+  level_sections_share_nothing, root,
 }
 
 pub type Change = unchanged | rename | move | split | merge | split_and_merge
@@ -371,6 +372,17 @@ pub proof fn collapsing_hides_no_change(plan: Plan, line: Link, link: Link) {
     == if what_happened(plan, line) is :move { Change.move } else { Change.unchanged }
 
   contents_follow_their_section(plan, line, link.source)
+}
+
+// A collapsed section's line is gray if any link in it keeps its path.
+pub proof fn a_kept_path_keeps_its_line_gray(plan: Plan, line: Link, link: Link) {
+  require plan.old_tree.is_section(line.source), matches(plan, line.source, line.target)
+  require plan.links.has(link), stands_for(plan, line, link), keeps_path(plan, link)
+  claim what_happened(plan, line) is :unchanged
+
+  links_stay_within(plan, line, link)
+  sections_above_keep_their_path(plan, line, link)
+  kept_sections_are_the_same(plan, line)
 }
 
 // A section that's found whole under its own name, as when it's only put inside a new one or lifted

@@ -1,8 +1,20 @@
 // Finds the links that lead somewhere new, which are the ones that --changed shows.
-import ./changes { keeps_path }
+part proofs/redirects
+
+import ./changes {
+  a_kept_path_is_no_move, a_kept_path_keeps_its_line_gray, keeps_path, links_stay_within,
+  what_happened,
+}
+import ./comparison { Comparison, Steps, compare }
+import ./diagram { stands_for }
 import ./plan { Link, Plan }
-import ./scope { Scope }
-import ./tree { root }
+import ./scope { Scope, is_all_shown }
+import ./tree {
+  Id, Tree, containing_is_transitive, leaves_contain_nothing, level_sections_share_nothing, root,
+  sections_nest,
+}
+import ./twins { matches }
+import ./view { View }
 
 // Its two paths differ, or it's part of a split or a merge.
 spec fn is_changed(plan: Plan, link: Link) -> Bool {
@@ -74,4 +86,35 @@ fn has_one_path(plan: Plan, link: Link) -> Bool {
   }
 
   source == target
+}
+
+// No line that isn't gray is lost, or even opened or collapsed, by --changed. It keeps its color,
+// since `what_happened` doesn't depend on what's shown.
+pub proof fn colored_lines_stay(plan: Plan, scope: Scope, steps: Steps, line: Link) {
+  require scope.is_of(plan), what_happened(plan, line) is not :unchanged
+  claim if compare(plan, scope, steps) returns wide
+      and compare(plan, keep_changed(plan, scope), steps) returns narrow {
+    if wide.diagram.links.has(line) { narrow.diagram.links.has(line) }
+  }
+
+  if compare(plan, scope, steps) returns wide
+      and compare(plan, keep_changed(plan, scope), steps) returns narrow {
+    if wide.diagram.links.has(line) { colored_line_stays(plan, steps, wide, narrow, line) }
+  }
+}
+
+// With --changed, no line stands for a link that keeps its path and has both ends to itself.
+pub proof fn kept_links_are_left_out(plan: Plan, scope: Scope, steps: Steps, link: Link) {
+  require scope.is_of(plan), plan.links.has(link), keeps_path(plan, link)
+  require what_happened(plan, link) is not :split | :merge | :split_and_merge
+  claim if compare(plan, keep_changed(plan, scope), steps) returns narrow {
+    every line in narrow.diagram.links { not stands_for(plan, line, link) }
+  }
+
+  prove not is_changed(plan, link)
+
+  if compare(plan, keep_changed(plan, scope), steps) returns narrow {
+    prove not narrow.scope.touches(link)
+    prove narrow.diagram.links.count(line => stands_for(plan, line, link)) == 0
+  }
 }

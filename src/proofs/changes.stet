@@ -113,6 +113,20 @@ proof fn kept_sections_are_the_same(plan: Plan, pair: Link) {
   if pair.source != root { kept_sections_are_the_same(plan, parents_of(plan, pair)) }
 }
 
+proof fn sections_above_keep_their_path(plan: Plan, above: Link, pair: Link) {
+  require keeps_path(plan, pair), stands_for(plan, above, pair)
+  require plan.old_tree.depth(pair.source) - plan.old_tree.depth(above.source)
+    == plan.new_tree.depth(pair.target) - plan.new_tree.depth(above.target)
+  claim keeps_path(plan, above)
+  decreases pair.source
+
+  contents_are_deeper(plan.old_tree, above.source, pair.source)
+  contents_are_deeper(plan.new_tree, above.target, pair.target)
+  if pair != above {
+    sections_above_keep_their_path(plan, above, parents_of(plan, pair))
+  }
+}
+
 proof fn same_sections_keep_their_path(plan: Plan, pair: Link, link: Link) {
   require is_same_section(plan, pair.source, pair.target), stands_for(plan, pair, link)
   claim keeps_path(plan, pair) or any above: Link {
@@ -197,7 +211,7 @@ proof fn renamed_to_its_match(plan: Plan, line: Link, pair: Link) {
 }
 
 // These two match, and each is as far down in its end of the line as the other.
-spec fn matches_within(plan: Plan, line: Link, source: Id, target: Id) -> Bool {
+pub spec fn matches_within(plan: Plan, line: Link, source: Id, target: Id) -> Bool {
   matches(plan, source, target)
     and plan.old_tree.contains(line.source, source)
     and plan.new_tree.contains(line.target, target)
@@ -205,7 +219,7 @@ spec fn matches_within(plan: Plan, line: Link, source: Id, target: Id) -> Bool {
       == plan.new_tree.depth(target) - plan.new_tree.depth(line.target)
 }
 
-proof fn links_stay_within(plan: Plan, line: Link, link: Link) {
+pub proof fn links_stay_within(plan: Plan, line: Link, link: Link) {
   require matches(plan, line.source, line.target), plan.links.has(link)
   claim if plan.old_tree.contains(line.source, link.source)
       or plan.new_tree.contains(line.target, link.target) {
