@@ -111,10 +111,7 @@ pub proof fn kept_links_are_left_out(plan: Plan, scope: Scope, steps: Steps, lin
     every line in narrow.diagram.links { not stands_for(plan, line, link) }
   }
 
-  prove not is_changed(plan, link)
-
   if compare(plan, keep_changed(plan, scope), steps) returns narrow {
-    prove not narrow.scope.touches(link)
     prove narrow.diagram.links.count(line => stands_for(plan, line, link)) == 0
   }
 }

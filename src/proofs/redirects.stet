@@ -44,7 +44,7 @@ proof fn colored_line_stays(
       if stands_for(plan, line, link) and stands_for(plan, other, link) { other == line }
     }
   } by {
-    line_shows_its_links(plan, narrow, other)
+    line_shows_its_links(plan, narrow, other)  // So the wide picture has all of those links too.
     line_is_not_opened(plan, steps, wide, narrow, line, other, link)
     line_is_not_opened(plan, steps, narrow, wide, other, line, link)
     start_decides_the_line(plan, line, other, link)
@@ -84,7 +84,6 @@ proof fn line_shows_its_links(plan: Plan, drawn: Comparison, line: Link) {
     line_holds_its_links(plan, line, link)
     held = if plan.old_tree.is_leaf(line.source) { line } else { link }
     prove plan.links.has(held) and stands_for(plan, line, held)
-    prove drawn.scope.touches(held)
   }
 }
 
