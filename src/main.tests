@@ -64,9 +64,13 @@ test "an input isn't overwritten" with scenarios {
   })
 }
 
-// Runs the tool on an old tree, a new one and their links.
-fn run_on(files: [Text]) -> CommandResult {
+// Saves an old tree, a new one and their links.
+fn write_inputs(files: [Text]) {
   for at, name in ["old", "new", "links"] { write_file(name, files[at]) }
+}
+
+fn run_on(files: [Text]) -> CommandResult {
+  write_inputs(files)
   run_command("old new links")
 }
 
@@ -483,9 +487,8 @@ test "--changed with --only shows a department's changed links, if it has any" w
   })
 }
 
-// Runs --changed on an old tree, a new one and their links.
 fn changed_in(files: [Text], summary: Str) -> Text {
-  for at, name in ["old", "new", "links"] { write_file(name, files[at]) }
+  write_inputs(files)
   department("--changed", summary)
 }
 
@@ -550,5 +553,21 @@ test "--changed lists every category with no destination, even a picked one" wit
     svg = department("--changed --keep-order {options}", summary)
     expect listed_below(svg) == [heading, "Electronics > MP3 Players", "Office > Fax Machines"]
     expect svg.count("MP3 Players") == 1 and not svg.contains(">no destination<")
+  })
+}
+
+test "with --changed, the caption counts the list below, which isn't \"elsewhere\"" with scenarios {
+  with_tool(() => {
+    write_inputs([
+      "Home\n  Lamps\n  Fax\nOffice\n  Pens\n  Telex\n",
+      "Home\n  Lighting\nOffice\n  Pens\n",
+      "old,new\nLamps,Lighting\nPens,Pens\n",
+    ])
+    svg = department(
+      "--changed --only Home",
+      "0 crossings; showing 1 of 4 old categories and 1 of 2 new",
+    )
+    expect svg.contains(">1 of 4 categories, 2 with no destination (2 listed below)<")
+    expect listed_below(svg) == ["No destination", "Home > Fax", "Office > Telex"]
   })
 }
