@@ -101,8 +101,16 @@ pub fn entries(plan: Plan, scope: Scope, counterparts: Counterparts) -> List<Ent
 }
 
 pub fn old_caption(plan: Plan, scope: Scope) -> Text {
+  // However little is shown, the caption never hides a loss.
+  claim result.contains(", {losses(plan).with_commas()} with no destination")
+
   dropped = count_shown(scope.in_old, id => plan.is_dropped(id))
   "{categories(plan.old_tree, scope, scope.in_old)}, {dropped.with_commas()} with no destination"
+}
+
+spec fn losses(plan: Plan) -> Int {
+  range_list(0, plan.old_tree.size())
+    .count(id => plan.old_tree.is_leaf(id) and not plan.links.any(link => link.source == id))
 }
 
 pub fn new_caption(plan: Plan, scope: Scope) -> Text {

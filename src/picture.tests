@@ -195,6 +195,24 @@ test "each leaf with no destination is in the tree, or else in red below it" (
   }
 }
 
+// The line under each of the three headings.
+fn captions_of(svg: Str) -> List<Text> {
+  svg.lines()[2..5].map(line => words_of(line.cut_text("</text>").1 else ""))
+}
+
+test "whatever the options, the caption counts every loss, and says how many are listed" (
+  seed: u32,
+  steps: Steps,
+) {
+  for (files, only, changed) in random_cases(seed) {
+    svg = drawn(files.plan(), steps, only, changed)
+    lost = files.old_leaves.count(leaf => files.rows.all(row => row.0 != leaf))
+    below = lost - dropped_paths(shapes(svg, "old")).size
+    ending = if below == 0 { "" } else { " ({below} listed below)" }
+    expect captions_of(svg)[0].ends_with(", {lost} with no destination{ending}")
+  }
+}
+
 test "the list below is in the tree's order, even if the file lists a section apart" {
   svg = drawn(sample("A > a; B > b; A > c; d", "d", "d,d"), only: ["d"])
   expect listed(svg, "elsewhere") == ["No destination elsewhere", "A > a", "A > c", "B > b"]
@@ -427,9 +445,7 @@ test "a department's long captions stay apart" {
     names.map(name => "{name},{name}").join("; "),
   )
   svg = drawn(plan, only: ["A"])
-  [left, middle, right] = svg.lines()[2..5]
-      .map(line => words_of(line.cut_text("</text>").1 else ""))
-    else panic("there are three captions")
+  [left, middle, right] = captions_of(svg) else panic("there are three captions")
   expect (left, middle)
     == ("4,000 of 4,000 categories, 2,000 with no destination", "0 crossings, down from 1,999,000")
   room = (attribute(svg, "svg", "width") - text_width(middle)) / 2 - margin
