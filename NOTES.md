@@ -2,10 +2,7 @@
 
 ## Open questions
 
-- Should `--changed` leave out the old categories that have no destination? Its ticket says that
-  "every other category is left out of the picture", but SPEC.md says that they stay visible, and so
-  does rule 3, which the ticket doesn't name. For now they're left out of the trees, and listed below
-  them under "No destination elsewhere".
+None.
 
 ## Rules that must always hold
 
@@ -28,6 +25,7 @@
 13. Every blue, orange, green or purple line that's drawn without `--changed` is drawn with it too,
     in the same color.
 14. A link that keeps its path, and isn't part of a split or a merge, is never drawn with `--changed`.
+15. The caption's "with no destination" is always the whole plan's number, whatever the options.
 
 ## Other rules
 
@@ -44,9 +42,9 @@
   rename. A rename inside a section keeps it open.
 - The crossings counted are those in the picture. A collapsed section has one line, however many
   links it stands for, and lines that only share an end don't cross.
-- The legend and the captions count what's shown, collapsed or not. A split or a merge counts once,
-  a renamed section is one rename if either of its names is drawn, and a moved section is a move for
-  each lowest category in it.
+- Apart from rule 15, the legend and the captions count what's shown, collapsed or not. A split or a
+  merge counts once, a renamed section is one rename if either of its names is drawn, and a moved
+  section is a move for each lowest category in it.
 - The captions' "categories", a collapsed section's "inside" and a partly shown one's "2 of 14
   shown" count lowest categories.
 - The same files always give the same picture. Branches keep the files' order unless another is
@@ -80,12 +78,12 @@
   section also picks the same section, as above, in the other tree. Being picked spreads no further:
   a section that's only drawn because a link reaches into it shows just what's linked.
 - The picture names each PATH once, in the order given, with its spacing tidied.
-- "No destination elsewhere" is in the order of the old tree's rows with `--keep-order`, so a
+- The list below the trees is in the order of the old tree's rows with `--keep-order`, so a
   section's categories stay together even if its file lists them apart.
 - With `--only` or `--changed`, standard error's line always ends as in "; showing 1 of 1,200 old
   categories and 0 of 1 new", and the captions always say "of", even if everything is shown.
 - The files are read before any PATH, so a mistake in one exits with 1 even if a PATH is wrong too.
 - A link in a renamed section is changed, but the legend counts it as "unchanged", like its gray line.
 - With `--changed`, a category with no link is never in a tree, even if `--only` picks it. So the
-  captions, which don't count the list below, say "0 with no destination" and "0 new".
+  new tree's caption says "0 new".
 - "Changed links only" comes under the legend, before any paths of `--only`, even with nothing to show.

@@ -100,12 +100,15 @@ pub fn entries(plan: Plan, scope: Scope, counterparts: Counterparts) -> List<Ent
   listed
 }
 
-pub fn old_caption(plan: Plan, scope: Scope) -> Text {
+// `listed` is the number of categories in the list below the trees.
+pub fn old_caption(plan: Plan, scope: Scope, listed: Size) -> Text {
   // However little is shown, the caption never hides a loss.
   claim result.contains(", {losses(plan).with_commas()} with no destination")
 
-  dropped = count_shown(scope.in_old, id => plan.is_dropped(id))
-  "{categories(plan.old_tree, scope, scope.in_old)}, {dropped.with_commas()} with no destination"
+  dropped = count_shown(Scope.whole(plan).in_old, id => plan.is_dropped(id))
+  lost = ", {dropped.with_commas()} with no destination"
+  below = if listed == 0 { "" } else { " ({listed.with_commas()} listed below)" }
+  categories(plan.old_tree, scope, scope.in_old) + lost + below
 }
 
 spec fn losses(plan: Plan) -> Int {

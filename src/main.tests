@@ -319,7 +319,7 @@ test "a department's splits and merges appear whole" with scenarios {
     expect titles(svg, "links").count(link => link.ends_with("→ Home > Lighting")) == 3
     expect titles(svg, "links").count(link => link.contains("Smart Lights →")) == 2
     expect listed_below(svg) == [heading, "Electronics > MP3 Players"]
-    expect svg.contains(">6 of 13 categories, 1 with no destination<")
+    expect svg.contains(">6 of 13 categories, 2 with no destination (1 listed below)<")
   })
 }
 
@@ -551,7 +551,8 @@ test "--changed lists every category with no destination, even a picked one" wit
       ),
     )
     svg = department("--changed --keep-order {options}", summary)
-    expect listed_below(svg) == [heading, "Electronics > MP3 Players", "Office > Fax Machines"]
+    expect listed_below(svg)
+      == ["No destination", "Electronics > MP3 Players", "Office > Fax Machines"]
     expect svg.count("MP3 Players") == 1 and not svg.contains(">no destination<")
   })
 }

@@ -142,10 +142,12 @@ pub fn legend(files: Files, only: [Text], changed: Bool) -> List<(Text, Change)>
 
 pub fn captions(files: Files, only: [Text], changed: Bool) -> List<Text> {
   part = shown(files, only, changed)
-  dropped = part.old_leaves.count(leaf => files.rows.all(row => row.0 != leaf))
+  dropped = files.old_leaves.filter(leaf => files.rows.all(row => row.0 != leaf))
+  listed = dropped.count(leaf => not part.old_leaves.has(leaf))
+  below = if listed > 0 { " ({listed} listed below)" } else { "" }
   added = part.new_leaves.count(leaf => files.rows.all(row => row.1 != leaf))
   [
-    (part.old_leaves.size, files.old_leaves.size, "{dropped} with no destination"),
+    (part.old_leaves.size, files.old_leaves.size, "{dropped.size} with no destination{below}"),
     (part.new_leaves.size, files.new_leaves.size, "{added} new"),
   ].map(((count, total, rest)) => {
     start = if only.is_empty() and not changed { "" } else { "{count} of " }

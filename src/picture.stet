@@ -59,7 +59,10 @@ pub fn draw(plan: Plan, comparison: Comparison) -> Text {
   captions = Captions(plan, comparison)
   above = Listing("only", "Showing only", :plain, scope.paths)
   dropped = comparison.dropped_elsewhere.map(id => plan.old_tree.path_names(id))
-  below = Listing("elsewhere", "No destination elsewhere", :red, dropped)
+
+  // With --changed, even a picked category is listed, and that isn't elsewhere.
+  title = if scope.is_changed_only { "No destination" } else { "No destination elsewhere" }
+  below = Listing("elsewhere", title, :red, dropped)
   header_width = max(headings_width, legend_width(entries))
   filtered_width = if scope.is_filtered() {
     max(captions.width(), max(above.width(), below.width()))
@@ -120,7 +123,7 @@ type Captions { left: Text, middle: Text, right: Text }
 
 fn Captions.new(plan: Plan, comparison: Comparison) -> Captions {
   Captions {
-    left: legend.old_caption(plan, comparison.scope),
+    left: legend.old_caption(plan, comparison.scope, comparison.dropped_elsewhere.size),
     middle: comparison.summary(),
     right: legend.new_caption(plan, comparison.scope),
   }

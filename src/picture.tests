@@ -184,9 +184,10 @@ test "each leaf with no destination is in the tree, or else in red below it" (
     svg = drawn(files.plan(), steps, only, changed)
     in_tree = dropped_paths(shapes(svg, "old"))
     dropped = files.old_leaves.filter(leaf => files.rows.all(row => row.0 != leaf))
-    below = listed(svg, "elsewhere").filter(line => line != "No destination elsewhere")
+    title = if changed { "No destination" } else { "No destination elsewhere" }
+    below = listed(svg, "elsewhere").filter(line => line != title)
     expect (in_tree + below).sorted() == dropped.map(leaf => leaf.join(" > ")).sorted()
-    expect svg.count("No destination elsewhere") == Int(not below.is_empty())
+    expect svg.count("No destination") == Int(not below.is_empty())
     expect listing(svg, "elsewhere").all(line => line.contains(`fill="#c42b2b"`))
 
     in_order =

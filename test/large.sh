@@ -42,6 +42,7 @@ grep -q '; showing 2,0[0-9][0-9] of 50,000 old categories and 2,0[0-9][0-9] of 4
 dropped=$(grep -c '>no destination<' department.svg)
 listed=$(grep -c '^<text.*"#c42b2b">D[0-9]' department.svg)
 [ "$dropped $listed" = "4 96" ] || { echo "$dropped are drawn and $listed are listed"; exit 1; }
+grep -q ', 100 with no destination (96 listed below)<' department.svg
 
 "$PROGRAM" --changed old.txt new.txt links.csv -o changed.svg 2> summary
 check_crossings changed.svg
