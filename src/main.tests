@@ -572,3 +572,18 @@ test "with --changed, the caption counts the list below, which isn't \"elsewhere
     expect listed_below(svg) == ["No destination", "Home > Fax", "Office > Telex"]
   })
 }
+
+test "ditto marks don't join two rows" with scenarios {
+  with_tool(() => {
+    tree = "Pans\nPots\nMugs\n"
+    rows = each(
+      "old,note,new\nPans,keep,Pans\nPots,\",Pots\nMugs,\",Mugs\n",
+      "old,new,note\nPans,Pans,keep\nPots,Pots,\"\nMugs,Mugs,\"\n",
+    )
+    expect run_on([tree, tree, rows]) == failure(
+      1,
+      "links:3: a quote that stands alone would take in the lines after it, "
+        + "so replace any ditto marks with what they stand for",
+    )
+  })
+}
