@@ -114,3 +114,38 @@ test "a damaged file is read or refused" (position: u8, damage: Char) {
   at = Int(position) % text.size
   _ = mistake("{text[..at]}{damage}{text[at + 1..]}")
 }
+
+// What people write in a column of notes.
+table Note     | text: Str                  | is_ditto: Bool {
+  blank        | ""                         | false
+  word         | "keep"                     | false
+  empty_quotes | `""`                       | false
+  quoted_quote | `""""`                     | false
+  quoted_comma | `" , "`                    | false
+  two_lines    | "\"Keep, for now.\nAsk.\"" | false
+  quote_first  | "\"\"\",\n\"\"\n\""        | false
+  ditto        | `"`                        | true
+  ditto_spaced | `"  `                      | true
+  ditto_pasted | "\"\u{200b}\u{a0}\t"       | true
+}
+
+test "whatever the notes, each row keeps its link, or the first ditto mark is refused" (
+  notes: [(Note, Note); 4],
+) {
+  ending = each("\n", "\r\n")
+  rows = [("old", "new"), ("Rugs", "Rest"), (`"Pots, Pans"`, "Goods"), ("Kites", "Goods")]
+  var text = "", plain = "", ditto_line: Int? = none
+  for at, (from, to) in rows {
+    for (cell, note, after) in [(from, notes[at].0, ","), (to, notes[at].1, ending)] {
+      if note.is_ditto and ditto_line is none { ditto_line = text.count("\n") + 1 }
+      text.add("{cell},{note.text}{after}")
+    }
+
+    plain.add("{from},{to}\n")
+    if ditto_line is some(line) {
+      expect mistake(text).starts_with("{line}: ") and mistake(text).contains("ditto marks")
+    } else {
+      expect links(text) == links(plain)
+    }
+  }
+}
