@@ -26,6 +26,7 @@ None.
     in the same color.
 14. A link that keeps its path, and isn't part of a split or a merge, is never drawn with `--changed`.
 15. The caption's "with no destination" is always the whole plan's number, whatever the options.
+16. A ditto mark that opens a cell never swallows the rows after it.
 
 ## Other rules
 
@@ -71,6 +72,8 @@ None.
   warning. It never means a section. A top-level category's name is also its path.
 - The links are refused if two columns are named "old", or two "new", whatever their case, or if a
   row has more or fewer cells than the header.
+- After a ditto mark, tabs and other spacing count as spaces, and a lone CR or a form feed is a line
+  break too. The mark is named even if no quote closes its cell, but an earlier mistake comes first.
 - `-o` may not name one of the inputs.
 - A PATH of `--only` is read like a line of a tree, so it's a full path, spacing and invisible
   characters are ignored, and a tab in a name or a line break before more text is refused.

@@ -1,5 +1,6 @@
 // Reads the links from CSV, whose columns "old" and "new" each name a leaf.
 import csv
+import ./ditto { find_ditto_mark }
 import ./invisible { look_alike, look_alikes_become_equal, without_invisible }
 import ./outline { Mistake, split_path }
 import ./plan { Link, Plan }
@@ -44,7 +45,7 @@ fn find_column(headings: [Text], name: Str, line: Size) -> Size {
     else fail Mistake { line, message: `the first row has to name the columns "old" and "new"` }
 }
 
-fn read_links(text: Str, old_leaves: Directory, new_leaves: Directory) -> List<Link> {
+fn read_rows(text: Str, old_leaves: Directory, new_leaves: Directory) -> List<Link> {
   // csv.named_reader won't do, since it refuses any repeated heading, even of an ignored column.
   var rows = csv.reader(text, ','), links = List<Link>()
   headings: List<Text> = if rows.next() {
@@ -67,6 +68,22 @@ fn read_links(text: Str, old_leaves: Directory, new_leaves: Directory) -> List<L
   }
 
   links
+}
+
+fn read_links(text: Str, old_leaves: Directory, new_leaves: Directory) -> List<Link> {
+  mark = find_ditto_mark(text) else return read_rows(text, old_leaves, new_leaves)
+
+  // Any earlier mistake is reported first. If there's none, the mark is a quote that isn't closed.
+  _ = read_rows(text[..=mark], old_leaves, new_leaves) catch csv.ParseError {
+    kind: :unclosed_quote,
+    ..,
+  } {}
+
+  fail Mistake {
+    line: text[..mark].count("\n") + 1,
+    message: "a quote that stands alone would take in the lines after it, "
+      + "so replace any ditto marks with what they stand for",
+  }
 }
 
 pub fn parse(text: Str, take old_tree: Tree, take new_tree: Tree) -> Plan {

@@ -143,9 +143,30 @@ test "whatever the notes, each row keeps its link, or the first ditto mark is re
 
     plain.add("{from},{to}\n")
     if ditto_line is some(line) {
-      expect mistake(text).starts_with("{line}: ") and mistake(text).contains("ditto marks")
+      expect mistake(text).starts_with("{line}: ")
+
+      // The next note's quote may close the mark's cell on its own line. That's just malformed CSV.
+      pair = notes.first_where(((a, b)) => a.is_ditto or b.is_ditto) else panic("there's a mark")
+      is_closed = pair.0.is_ditto and pair.1.text.replace(`""`, "").has('"')
+      expect mistake(text).contains("ditto marks") == not is_closed
     } else {
       expect links(text) == links(plain)
     }
   }
+}
+
+test "a ditto mark doesn't swallow a row that follows a stray line break" {
+  stray = each("\r", "\u{c}", "\u{2028}")
+  expect mistake("old,new,note\nRugs,Rest,\"{stray}Kites,Rest,\"").starts_with("2: a quote that")
+}
+
+test "a mistake before a ditto mark is reported first" {
+  dittos = "Rugs,Rest,\"\nKites,Rest,\"\n"
+  start = each("old,note\n", "old,new,note\nRug,Rest,\n", "old,new,note\nRugs,Rest,50\"\n")
+  expect mistake(start) != "none" and not mistake(start).contains("ditto")
+  expect mistake(start + dittos) == mistake(start)
+}
+
+test "another quote that isn't closed isn't taken for a ditto mark" {
+  expect mistake("old,new\n\"Rugs,Rest\nKites,Rest\n") == "2: a quote isn't closed"
 }

@@ -34,7 +34,7 @@ fn is_unprintable(c: Char) -> Bool {
 }
 
 // Some programs end a line at these. Read as spacing, one would join two categories or indent one.
-fn is_stray_break(c: Char) -> Bool {
+pub fn is_stray_break(c: Char) -> Bool {
   c is '\u{b}' | '\u{c}' | '\r' | '\u{85}' | '\u{2028}' | '\u{2029}'
 }
 
