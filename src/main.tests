@@ -587,3 +587,37 @@ test "ditto marks don't join two rows" with scenarios {
     )
   })
 }
+
+test "a line that a spreadsheet put in quotes doesn't make a false section" with scenarios {
+  with_tool(() => {
+    write_inputs([
+      "Home > Lamps\n\"Home > Fax, Telex\"\n",
+      "Home > Lamps\n",
+      "old,new\nLamps,Lamps\n",
+    ])
+    expect run_command("old new links --only Home")
+      == failure(1, "old:2: the line is in quotes, as a spreadsheet saves it, so remove the quotes")
+  })
+}
+
+test "other quotes are part of a name, in the trees, the links and --only" with scenarios {
+  with_tool(() => {
+    paths = [`"Green" Living`, `"Sale" > Pipes, 2"`, `Home > "As Seen on TV"`, `TVs 50"`]
+    rows = [
+      "old,new,note",
+      `"TVs 50""","TVs 50""","Keep, for now.`,
+      `Ask again in May."`,
+      `"""Green"" Living","""Green"" Living",""""`,
+      `"""As Seen on TV""","""As Seen on TV""",","`,
+      `"Pipes, 2""","Pipes, 2""",""`,
+    ]
+    write_inputs([paths.join("\n"), paths.join("\n"), rows.join("\n")])
+    svg = department(
+      `--expand --only 'TVs 50"' --only '"Green" Living' --only Home --only '"Sale"'`,
+      "0 crossings; showing 4 of 4 old categories and 4 of 4 new",
+    )
+    expect titles(svg.replace("&quot;", `"`), "links")
+      == paths.map(path => "unchanged: {path} → {path}")
+    expect group(svg, "links").all(line => line.contains(`stroke="#b8c1cb"`))
+  })
+}
