@@ -1,3 +1,5 @@
+import csv
+
 fn paths(text: Str) -> List<Text> {
   tree = parse(text)
   List.filled_by(tree.size() - 1, at => tree.path(at + 1))
@@ -150,4 +152,41 @@ test "a path by itself is read as a tree of that one line is" (pieces: [u8; 6]) 
   }
 
   expect paths(line).last() == names.join(" > ")
+}
+
+fn line_with_quotes(pieces: [u8]) -> Text {
+  choices = [`"`, `"`, `""`, "A", ", b", " > C", "“", ""]
+  pieces.map(piece => choices[Int(piece) % choices.size]).join("")
+}
+
+test "a tree that's saved as CSV is the same tree, or is refused" (pieces: [u8; 5]) {
+  lines = ["Home", "{each("", "  ")}Fax{line_with_quotes(pieces)}", "Toys"]
+  var sheet = csv.Writer.for_programs(',')
+  for line in lines { sheet.write_row([line]) }
+  saved = sheet.take_text()
+  if saved.lines()[1] == lines[1] {
+    expect paths(saved) == paths(lines.join("\n"))
+  } else {
+    expect mistake(saved).starts_with("2: the line is in quotes")
+  }
+}
+
+fn is_one_quoted_cell(line: Str) -> Bool {
+  rows = csv.rows(line, ',') catch _ { return false }
+  line.starts_with(`"`) and rows[0].size == 1
+}
+
+test "a line is refused just if it's one quoted cell, and a path by itself never is" (
+  pieces: [u8; 4],
+) {
+  line = "{each(`"`, "A")}{line_with_quotes(pieces)}{each(`"`, "")}"
+  (before, after) = each(("", ""), (" \t", "\u{a0}\t\r"), ("\u{feff}", "\u{200e}"))
+  text = "\n{before}{line}{after}\n"
+  if is_one_quoted_cell(line) {
+    expect mistake(text).starts_with("2: the line is in quotes")
+  } else {
+    expect paths(text).last() == line
+  }
+
+  expect parse_path(line).join(" > ") == line
 }
