@@ -66,6 +66,7 @@ None.
   refused if there's text after it on its line. A line break in a CSV cell is spacing.
 - A tab between two words of one name in a tree is refused. It's spacing in indentation, at a line's
   end, beside a lone ">", and in the links.
+- A tree's line that's just one straight quote isn't in quotes, and is a name.
 - In the links, other columns are ignored, a repeated row counts once, and a row with a blank cell
   links nothing.
 - A cell means the lowest category with that path, or else the only one with that name, with no
@@ -76,7 +77,8 @@ None.
   break too. The mark is named even if no quote closes its cell, but an earlier mistake comes first.
 - `-o` may not name one of the inputs.
 - A PATH of `--only` is read like a line of a tree, so it's a full path, spacing and invisible
-  characters are ignored, and a tab in a name or a line break before more text is refused.
+  characters are ignored, and a tab in a name or a line break before more text is refused. But one
+  that's all in quotes is read with them.
 - A PATH picks its category in each tree that has it, as a section or a lowest category. A picked
   section also picks the same section, as above, in the other tree. Being picked spreads no further:
   a section that's only drawn because a link reaches into it shows just what's linked.

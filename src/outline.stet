@@ -67,6 +67,17 @@ fn check_spacing(content: Str, line: Size) {
   }
 }
 
+// A spreadsheet saves a line in quotes if it has a comma or a quote, and doubles the quotes inside.
+fn check_quotes(content: Str, line: Size) {
+  opened = unicode.trim(content).strip_prefix(`"`) else return
+  inside = opened.strip_suffix(`"`) else return
+  if inside.replace(`""`, "").has('"') { return }
+  fail Mistake {
+    line,
+    message: "the line is in quotes, as a spreadsheet saves it, so remove the quotes",
+  }
+}
+
 // Closes the lines that can't be the parent of one with this indent, and returns its parent.
 fn close_lines(edit open: List<OpenLine>, indent: Str, line: Size) -> Id {
   last = open.last() else return root
@@ -126,6 +137,7 @@ fn read_tree(text: Str) -> Tree {
     line = index + 1
     (indent, path) = unicode.split_prefix_where(content, c => c.is_space())
     if path.is_empty() { continue }
+    check_quotes(content, line)
     check_spacing(content, line)
     parent = close_lines(edit open, indent, line)
     id = add_line(edit tree, parent, split_path(path, line), line)

@@ -42,7 +42,12 @@ test "a mistake is reported with its line" {
 
 test "any text is refused, or gives a tree whose paths read back" (text: Text) {
   listed = paths(text) catch _ { return }
-  expect paths("\u{feff}" + listed.join("\n")) == listed
+  written = "\u{feff}" + listed.join("\n")
+  if listed.find_where(path => is_one_quoted_cell(path)) is some(at) {
+    expect mistake(written).starts_with("{at + 1}: the line is in quotes")
+  } else {
+    expect paths(written) == listed
+  }
 }
 
 test "every byte-order mark is dropped" { expect paths("\u{feff}\u{feff}A") == ["A"] }
@@ -165,7 +170,8 @@ test "a tree that's saved as CSV is the same tree, or is refused" (pieces: [u8; 
   for line in lines { sheet.write_row([line]) }
   saved = sheet.take_text()
   if saved.lines()[1] == lines[1] {
-    expect paths(saved) == paths(lines.join("\n"))
+    expect mistake(saved) == mistake(lines.join("\n"))
+    if mistake(saved) == "none" { expect paths(saved) == paths(lines.join("\n")) }
   } else {
     expect mistake(saved).starts_with("2: the line is in quotes")
   }
