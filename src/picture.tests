@@ -707,3 +707,29 @@ test "a collapsed section's labels are blue just if its line is" (seed: u32) {
     }
   }
 }
+
+// The widths in these tests were measured in Chromium, with Liberation Sans, DejaVu Sans and Noto
+// Color Emoji.
+test "a long Armenian path is all on the page" {
+  path = "Տուն և այգի > Կենցաղային տեխնիկա > Խոհանոցային պարագաներ > "
+    + "Սպասք և սպասքի պարագաներ > Կաթսաներ և թավաներ > Կափարիչներ"
+  svg = drawn(sample("{path}; Pens; Fax", "Pens", "Pens,Pens"), only: ["Pens", "Fax"])
+  expect captions_of(svg)[0] == "2 of 3 categories, 2 with no destination (1 listed below)"
+  expect listed(svg, "elsewhere") == ["No destination elsewhere", path]
+  expect room_on_page(svg, "elsewhere") >= 994
+}
+
+test "a long Armenian name stays in its label" {
+  name = "Խոհանոցային պարագաներ և կենցաղային տեխնիկա"
+  plan = sample("Տուն > {name}", "Տուն > {name}", "{name},{name}")
+  labels = shapes(drawn(plan, Steps { collapse: false }), each("old", "new"))
+  expect titled(labels, "Տուն").room() >= 32 and titled(labels, "Տուն > {name}").room() >= 374
+}
+
+// How wide a listing's first path can be.
+fn room_on_page(svg: Str, id: Str) -> Int {
+  attribute(svg, "svg", "width") - attribute(listing(svg, id)[1], "text", "x")
+}
+
+// How wide a label's text can be.
+fn Shape.room(self) -> Int { attribute(@source, "rect", "width") - 2 * padding }
