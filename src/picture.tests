@@ -733,3 +733,33 @@ fn room_on_page(svg: Str, id: Str) -> Int {
 
 // How wide a label's text can be.
 fn Shape.room(self) -> Int { attribute(@source, "rect", "width") - 2 * padding }
+
+// The widths are in thousandths of the font's size.
+table Glyph  | text: Str            | width: Int {
+  armenian   | "պ"                  | 974
+  cyrillic   | "Ю"                  | 1010
+  georgian   | "ლ"                  | 1064
+  ligature   | "Œ"                  | 1000
+  accented   | "W\u{308}"           | 944
+  dash       | "—"                  | 1000
+  ellipsis   | "…"                  | 1000
+  trademark  | "™"                  | 1000
+  numero     | "№"                  | 1073
+  emoji      | "\u{1f381}"          | 1248
+  made_emoji | "\u{2764}\u{fe0f}"   | 1248
+  keycap     | "1\u{fe0f}\u{20e3}"  | 1248
+  flag       | "\u{1f1e6}\u{1f1f2}" | 1248
+}
+
+test "a name in wide characters has room wherever it's written" (glyphs: [Glyph; 2], more: u8) {
+  count = 1 + Int(more)
+  name = glyphs.map(glyph => glyph.text).join("").repeat(count)
+  width = (count * glyphs.sum(glyph => glyph.width) * font_size).ceil_div(1000)
+  plan = sample("{name} > {name}; a", name, "a,{name}")
+  for label in shapes(drawn(plan), "old") + shapes(drawn(plan), "new") {
+    if label.title != "a" { expect label.room() >= width }
+  }
+
+  expect room_on_page(drawn(plan, changed: true), "elsewhere") > 2 * width
+  expect room_on_page(drawn(plan, only: ["{name} > {name}"], changed: true), "only") > 2 * width
+}
