@@ -27,6 +27,7 @@ None.
 14. A link that keeps its path, and isn't part of a split or a merge, is never drawn with `--changed`.
 15. The caption's "with no destination" is always the whole plan's number, whatever the options.
 16. A ditto mark that opens a cell never swallows the rows after it.
+17. In the usual fonts, every category with no destination has its whole name on the page.
 
 ## Other rules
 

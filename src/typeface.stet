@@ -19,8 +19,20 @@ table advance(c: Char) -> Int {
   else                      => other_advance(c)
 }
 
+// Beyond ASCII, the viewer may fall back on any font, so a character gets a little more room than
+// an emoji needs. Arabic letters get less, since they're narrow once they're joined.
 fn other_advance(c: Char) -> Int {
-  if unicode.is_upper(c) { 80 } else { 62 * unicode.char_width(c) }
+  if takes_no_room(c) { 0 } else if is_arabic_letter(c) { 62 } else { 130 }
+}
+
+// Accents and joiners take none, but an enclosing mark can make a digit as wide as an emoji.
+fn takes_no_room(c: Char) -> Bool {
+  unicode.char_width(c) == 0 and unicode.category(c) is not :enclosing_mark
+}
+
+// Unicode gives no one script to U+0640, the letter that stretches a word.
+fn is_arabic_letter(c: Char) -> Bool {
+  (unicode.script(c) is :arabic and unicode.is_letter(c)) or c == '\u{640}'
 }
 
 // In pixels.
@@ -42,4 +54,5 @@ fn is_right_to_left(c: Char) -> Bool {
 
 expect isolate("Café 台所 1") == "Café 台所 1"
 expect text_width("") == 0
+expect text_width("é") == 17 and text_width("کتاب\u{200c}ها") == 49
 expect text_width("ill") < text_width("abc") < text_width("WWW") < text_width("台所用")
