@@ -119,3 +119,18 @@ fn tangled_list(count: Int) -> Plan {
     List.filled_by(count, at => "{at},{at}; {at},{(at + 1) % count}").join("; "),
   )
 }
+
+// Both trees list the sizes as text sorts them, and each is linked to itself and the next.
+fn sizes(count: Int) -> Plan {
+  names = List.filled_by(count, at => "Size {at + 1}")
+  rows = names.map(name => "{name},{name}")
+    + List.filled_by(count - 1, at => "{names[at]},{names[at + 1]}")
+  sample(names.sorted().join("; "), names.sorted().join("; "), rows.join("; "))
+}
+
+test "a chain of sizes is put straight" {
+  (count, at_first) = each((12, 24), (40, 136))
+  start = expanded(sizes(count))
+  expect start.crossings() == at_first
+  expect untangle(start).crossings() == 0
+}
