@@ -136,6 +136,38 @@ pub fn grouped(seed: u32) -> Files {
   Files { old_leaves: leaves, new_leaves: rows.map(row => row.1), rows }
 }
 
+// Goes down the rows of a random tree, and gives the leaf where each of this many lines ends. Two
+// lines in a row share a leaf `sharing` times in ten.
+fn ends_in_order(count: Size, sharing: Int, edit rng: random.Rng) -> List<Names> {
+  depth = rng.below(6)
+  var ends = List<Names>(), path = List<Text>()
+  for at in 0..count {
+    if at == 0 or rng.below(10) >= sharing {
+      _ = path.pop()
+      while rng.below(3) == 0 { _ = path.pop() }
+      while path.size < depth and rng.below(4) > 0 { path.push("S{at}") }
+      path.push("leaf{at}")
+    }
+
+    ends.push(path)
+  }
+
+  ends
+}
+
+// Makes two unrelated trees whose links don't cross, leaves a few links out, and then shuffles
+// both.
+pub fn shuffled_from_straight(seed: u32, link_count: Size) -> Files {
+  var rng = random.new(u64(seed))
+  sharing = rng.below(7)
+  var sources = ends_in_order(link_count, sharing, edit rng)
+  var targets = ends_in_order(link_count, sharing, edit rng)
+  rows = List.filled_by(link_count, at => (sources[at], targets[at])).filter(_ => rng.below(16) > 0)
+  rng.shuffle(edit sources)
+  rng.shuffle(edit targets)
+  Files { old_leaves: Set.of(sources).keys(), new_leaves: Set.of(targets).keys(), rows }
+}
+
 // The same reorganization, from the new tree back to the old one.
 pub fn Files.undone(self) -> Files {
   Files {

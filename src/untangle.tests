@@ -1,6 +1,6 @@
 import random
 import ./plan { Plan }
-import ./samples { random_plan, sample }
+import ./samples { random_plan, sample, shuffled_from_straight }
 import ./scope { Scope }
 import ./tree { Id }
 import ./twins { find_twins, no_twins }
@@ -133,4 +133,10 @@ test "a chain of sizes is put straight" {
   start = expanded(sizes(count))
   expect start.crossings() == at_first
   expect untangle(start).crossings() == 0
+}
+
+test "a plan that can be drawn with no crossings gets none" (seed: u32) {
+  for link_count in [8, 30, 120] {
+    expect untangle(expanded(shuffled_from_straight(seed, link_count).plan())).crossings() == 0
+  }
 }
