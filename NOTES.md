@@ -52,6 +52,8 @@ None.
 - The same files always give the same picture. Branches keep the files' order unless another is
   found with fewer crossings, and the old tree turns first.
 - The diagram's size limits the search, which stops there even if it's still removing crossings.
+  If any are left, one more order is tried, which straightens the parts that need none. It's kept
+  only if it has fewer.
 - All three files are read as if these invisible characters weren't in them: U+00AD, U+200B, U+2060,
   U+FEFF, and the direction marks U+061C, U+200E, U+200F, U+202A to U+202E and U+2066 to U+2069.
   Others count, including the joiners U+200C and U+200D.

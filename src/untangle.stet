@@ -2,6 +2,7 @@
 import random
 import ./diagram { Diagram }
 import ./rotate { rotate, slide }
+import ./straighten { straighten }
 import ./tree { root }
 import ./view { View }
 
@@ -118,6 +119,7 @@ pub fn untangle(start: Diagram) -> Diagram {
 
   // However slowly the crossings fall, the diagram's size limits how often the trees turn.
   claim if round_limit(start) returns limit { rotate_side.calls.size <= 2 * limit }
+  claim straighten.straighten.calls.size <= 1
 
   var rounds_left = round_limit(start)
 
@@ -138,5 +140,10 @@ pub fn untangle(start: Diagram) -> Diagram {
     if crossings < fewest { (best, fewest) = (next, crossings) }
   }
 
-  best
+  if fewest == 0 { return best }
+
+  // Nudges miss an order that many branches must move for at once. Straightening finds it if it has
+  // no crossings. It comes last, so that it never changes a picture that the search has untangled.
+  straight = settle(straighten(best), :left, edit rounds_left)
+  if straight.crossings() < fewest { straight } else { best }
 }

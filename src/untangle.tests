@@ -121,11 +121,12 @@ fn tangled_list(count: Int) -> Plan {
 }
 
 // Both trees list the sizes as text sorts them, and each is linked to itself and the next.
-fn sizes(count: Int) -> Plan {
+fn sizes(count: Int, others: [Text] = [], other_rows: [Text] = []) -> Plan {
   names = List.filled_by(count, at => "Size {at + 1}")
   rows = names.map(name => "{name},{name}")
     + List.filled_by(count - 1, at => "{names[at]},{names[at + 1]}")
-  sample(names.sorted().join("; "), names.sorted().join("; "), rows.join("; "))
+  tree = (names.sorted() + others).join("; ")
+  sample(tree, tree, (rows + other_rows).join("; "))
 }
 
 test "a chain of sizes is put straight" {
@@ -139,4 +140,18 @@ test "a plan that can be drawn with no crossings gets none" (seed: u32) {
   for link_count in [8, 30, 120] {
     expect untangle(expanded(shuffled_from_straight(seed, link_count).plan())).crossings() == 0
   }
+}
+
+test "a chain is put straight, in its own order, beside a crossing that no order avoids" {
+  plan = sizes(40, others: ["a", "b"], other_rows: ["a,a", "a,b", "b,a", "b,b"])
+  best = untangle(expanded(plan))
+  expect best.crossings() == 1
+  expect best.left.rows().map(id => plan.old_tree.path(id)).filter(name => name.size > 1)
+    == List.filled_by(40, at => "Size {at + 1}")
+}
+
+test "an order that the search has untangled isn't traded for another" {
+  start = expanded(sample("c; b; a", "a; b; c", "a,a; b,b; c,c"))
+  expect straighten(start).right != start.right
+  expect untangle(start).right == start.right
 }
