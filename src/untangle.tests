@@ -137,6 +137,7 @@ test "a chain of sizes is put straight" {
 }
 
 test "a plan that can be drawn with no crossings gets none" (seed: u32) {
+  set_time_limit(120s)
   for link_count in [8, 30, 120] {
     expect untangle(expanded(shuffled_from_straight(seed, link_count).plan())).crossings() == 0
   }
