@@ -1,5 +1,5 @@
-// A slow model of what each link means, written from NOTES.md. It works on the paths in the files,
-// and must share no code with the program that it checks.
+// A slow model of what each link means, written from README.md and NOTES.md. It works on the paths
+// in the files, and must share no code with the program that it checks.
 import ./changes { Change }
 import ./samples { Files, Names }
 
