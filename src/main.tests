@@ -60,7 +60,9 @@ test "a file that can't be read or written is reported" with scenarios {
 test "an input isn't overwritten" with scenarios {
   with_tool(() => {
     input = each("old", "./new", "links")
+    before = ["old", "new", "links"].map(name => read_file(name))
     expect run_command("old new links -o {input}") == failure(2, "--out is one of the inputs")
+    expect ["old", "new", "links"].map(name => read_file(name)) == before
   })
 }
 
@@ -69,9 +71,9 @@ fn write_inputs(files: [Text]) {
   for at, name in ["old", "new", "links"] { write_file(name, files[at]) }
 }
 
-fn run_on(files: [Text]) -> CommandResult {
+fn run_on(files: [Text], options: Str = "") -> CommandResult {
   write_inputs(files)
-  run_command("old new links")
+  run_command("old new links {options}")
 }
 
 // Expects these files to give the same picture as the plain ones, with this text in it.
@@ -414,6 +416,7 @@ test "a wrong path is quoted, and nothing is written" with scenarios {
       ("Kitchen", "neither tree has a category with that full path"),
       ("", "it's blank"),
       ("Home >  > Kitchen", `a name is missing beside a ">"`),
+      ("Home > > Pans", `a name is missing beside a ">"`),
     )
     expected = failure(2, "--only \"{path}\": {reason}")
     expect run_command("old new links --only Office --only '{path}'") == expected
@@ -619,5 +622,67 @@ test "other quotes are part of a name, in the trees, the links and --only" with 
     expect titles(svg.replace("&quot;", `"`), "links")
       == paths.map(path => "unchanged: {path} → {path}")
     expect group(svg, "links").all(line => line.contains(`stroke="#b8c1cb"`))
+  })
+}
+
+test "a wrong cell is reported, before a later ditto mark or a wrong path" with scenarios {
+  with_tool(() => {
+    tree = "Home\n  Pans\n  Other\nToys\n  Kites\n  Other\n"
+    expect run_on([tree, tree, "old,new\nPans,Pans\nOther,Home > Other\n"])
+      == failure(1, `links:3: "Other" could be "Home > Other" or "Toys > Other"`)
+    expect run_on([tree, tree, "old,new\nKites,Toys\n"], "--only Nowhere")
+      == failure(1, `links:2: "Toys" is a section of the new tree, so link its lowest categories`)
+    dittos = "old,new,note\nPan,Pans,keep\nKites,Kites,\"\nHome > Other,Home > Other,\"\n"
+    expect run_on([tree, tree, dittos])
+      == failure(1, `links:2: "Pan" isn't a lowest category of the old tree`)
+  })
+}
+
+// These pictures are compared byte for byte, so any change to the look has to save them again.
+const every_band: [u8] = embed "golden/every_band.svg"
+const split_and_merge: [u8] = embed "golden/split_and_merge.svg"
+const collapsed: [u8] = embed "golden/collapsed.svg"
+
+fn success(svg: [u8], summary: Str) -> CommandResult {
+  CommandResult { stdout: svg.utf8_lossy(), stderr: "{summary}\n" }
+}
+
+test "the whole picture, with every band, and captions that widen the page" with scenarios {
+  with_tool(() => {
+    outcome = run_on(
+      [
+        "Home\n  Mugs\n  Lamps\n  Rugs\nOffice\n  Fax\n  Telex\n  Pagers\n  Slides\n  Tapes\n"
+          + "  Disks\n  Ribbons\n  Toner\n  Stencils\n  Carbons\n",
+        "Home\n  Lighting\n  Rugs\nKitchen\n  Mugs\n",
+        "old,new\nMugs,Mugs\nLamps,Lighting\nRugs,Rugs\n",
+      ],
+      "--changed --only Home",
+    )
+    summary = "0 crossings, down from 1; showing 2 of 13 old categories and 2 of 3 new"
+    expect outcome == success(every_band, summary)
+  })
+}
+
+test "the whole picture, with splits that merge, and emoji that look alike" with scenarios {
+  with_tool(() => {
+    outcome = run_on([
+      "Shoes\n  Men\n  Women\nGifts \u{2764}\u{fe0f}\n",
+      "Shoes\n  Boots & Clogs\n  Under <$50\nGifts \u{2764}\n",
+      "old,new\nMen,Boots & Clogs\nMen,Under <$50\nWomen,Boots & Clogs\nWomen,Under <$50\n"
+        + "Gifts \u{2764}\u{fe0f},Gifts \u{2764}\n",
+    ])
+    expect outcome == success(split_and_merge, "1 crossing")
+  })
+}
+
+test "the whole picture, from a spreadsheet's links, with a collapsed section" with scenarios {
+  with_tool(() => {
+    outcome = run_on([
+      "Home\n  Pans\n  Pots\nFax\n",
+      "Fax\nHome\n  Pots\n  Pans\n",
+      "Note, NEW,Old,Note\r\nkeep,Pans,Pans,\r\nagain,Home > Pans,Home > Pans,\r\n"
+        + ",Pots,Pots,\r\nask,,Fax,\r\n,,,\r\n",
+    ])
+    expect outcome == success(collapsed, "0 crossings")
   })
 }
