@@ -1,6 +1,7 @@
 // These tests run the real main on a simulated machine.
 import random
 import server/scenarios { CommandResult, read_file, run_command, write_file }
+import ./readback { Side, Svg, blue, gray, green, orange, red }
 import ./samples { invisible_chars }
 
 fn with_tool(scene: fn()) {
@@ -272,130 +273,113 @@ fn with_store(scene: fn()) {
   scenarios.run(main, autostart: false, files: files.map(x => (x.0, x.1.bytes)), scene)
 }
 
-// Expects this line on standard error, and returns the saved picture with each ">" unescaped.
-fn department(options: Str, summary: Str) -> Text {
+// Expects this line on standard error, and returns the picture.
+fn saved_picture(options: Str, summary: Str) -> Svg {
   expect run_command("old new links {options} -o plan.svg")
     == CommandResult { stderr: "{summary}\n" }
-  (read_file("plan.svg") else panic("it was saved")).replace("&gt;", ">")
-}
-
-// The lines of one of a picture's groups.
-fn group(svg: Str, id: Str) -> List<Text> {
-  (_, some(rest)) = svg.cut_text("<g id=\"{id}\">\n") else return []
-  "\n{rest}".cut_text("\n</g>").0.lines().filter(line => line != "").map(line => "{line}")
-}
-
-fn title(element: Str) -> Text { element.trim_prefix("<g><title>").cut_text("</title>").0 }
-
-fn titles(svg: Str, id: Str) -> List<Text> { group(svg, id).map(line => title(line)).sorted() }
-
-fn element(svg: Str, id: Str, named: Str) -> Text {
-  group(svg, id).first_where(line => title(line) == named) else panic("{named} isn't drawn")
-}
-
-fn listed_below(svg: Str) -> List<Text> {
-  group(svg, "elsewhere").map(line => "{(line.cut('>').1 else "").trim_suffix("</text>")}")
+  Svg { source: read_file("plan.svg") else panic("it was saved") }
 }
 
 const heading = "No destination elsewhere"
-const blue = "#1670c9"
 
 test "a department shows what leaves it, and lists what's dropped elsewhere" with scenarios {
   with_store(() => {
-    svg = department(
+    svg = saved_picture(
       "--only 'Home > Kitchen'",
       "0 crossings, down from 3; showing 3 of 13 old categories and 3 of 11 new",
     )
-    expect titles(svg, "links").has("move: Home > Kitchen > Lunch Boxes → Office > Lunch Boxes")
-    expect element(svg, "new", "Office").contains(">1 of 2 shown<")
-    expect listed_below(svg) == [heading, "Electronics > MP3 Players", "Office > Fax Machines"]
+    expect svg.curve_titles().has("move: Home > Kitchen > Lunch Boxes → Office > Lunch Boxes")
+    expect svg.label(:new_tree, "Office").note == "1 of 2 shown"
+    expect svg.band_texts("elsewhere")
+      == [heading, "Electronics > MP3 Players", "Office > Fax Machines"]
   })
 }
 
 test "a department's splits and merges appear whole" with scenarios {
   with_store(() => {
-    svg = department(
+    svg = saved_picture(
       "--only Office --keep-order",
       "4 crossings; showing 6 of 13 old categories and 4 of 11 new",
     )
-    expect titles(svg, "links").count(link => link.ends_with("→ Home > Lighting")) == 3
-    expect titles(svg, "links").count(link => link.contains("Smart Lights →")) == 2
-    expect listed_below(svg) == [heading, "Electronics > MP3 Players"]
-    expect svg.contains(">6 of 13 categories, 2 with no destination (1 listed below)<")
+    expect svg.curve_titles().count(link => link.ends_with("→ Home > Lighting")) == 3
+    expect svg.curve_titles().count(link => link.contains("Smart Lights →")) == 2
+    expect svg.band_texts("elsewhere") == [heading, "Electronics > MP3 Players"]
+    expect svg.says("6 of 13 categories, 2 with no destination (1 listed below)")
   })
 }
 
 test "a renamed department is shown under both names" with scenarios {
   with_store(() => {
-    svg = department(
+    svg = saved_picture(
       "--only Electronics --keep-order",
       "2 crossings; showing 6 of 13 old categories and 5 of 11 new",
     )
-    expect element(svg, "old", "Electronics").contains(blue)
-    expect element(svg, "new", "Tech").contains(blue)
-    expect element(svg, "old", "Electronics > Audio").contains(">2 inside<")
-    expect element(svg, "new", "Tech > Drones").contains(">new<")
+    expect svg.label(:old_tree, "Electronics").name.color == blue
+    expect svg.label(:new_tree, "Tech").name.color == blue
+    expect svg.label(:old_tree, "Electronics > Audio").note == "2 inside"
+    expect svg.label(:new_tree, "Tech > Drones").note == "new"
   })
 }
 
 test "a move doesn't become a rename when it's all that's shown" with scenarios {
   with_store(() => {
-    svg = department(
+    svg = saved_picture(
       "--only Outdoors --keep-order",
       "0 crossings; showing 2 of 13 old categories and 2 of 11 new",
     )
-    expect titles(svg, "links") == ["move: Home > Garden → Outdoors > Garden"]
-    expect group(svg, "links")[0].contains(`stroke="#dd7500" stroke-width="6"`)
-    expect not element(svg, "old", "Home").contains(blue)
-    expect not element(svg, "new", "Outdoors").contains(blue)
+    expect svg.curve_titles() == ["move: Home > Garden → Outdoors > Garden"]
+    expect svg.curves()[0].colors == [orange] and svg.curves()[0].thickness == 6
+    expect not svg.label(:old_tree, "Home").source.contains(blue)
+    expect not svg.label(:new_tree, "Outdoors").source.contains(blue)
   })
 }
 
 test "a section doesn't collapse when just its shown part matches" with scenarios {
   with_store(() => {
-    svg = department(
+    svg = saved_picture(
       "--only 'Home > Kitchen > Pans' --only 'Home  >  Kitchen > Knives' "
         + "--only 'Home > Kitchen > Pans' --keep-order",
       "1 crossing; showing 2 of 13 old categories and 2 of 11 new",
     )
-    expect titles(svg, each("old", "new"))
+    expect svg.label_titles(each(Side.all)).sorted()
       == ["Home", "Home > Kitchen", "Home > Kitchen > Knives", "Home > Kitchen > Pans"]
   })
 }
 
 test "a matching section stays open when it's partly shown" with scenarios {
   with_store(() => {
-    svg = department(
+    svg = saved_picture(
       "--only 'Tech > Audio > Speakers'",
       "0 crossings; showing 1 of 13 old categories and 1 of 11 new",
     )
-    expect element(svg, "new", "Tech > Audio").contains(">1 of 2 shown<")
-    expect titles(svg, "links")
+    expect svg.label(:new_tree, "Tech > Audio").note == "1 of 2 shown"
+    expect svg.curve_titles()
       == ["unchanged: Electronics > Audio > Speakers → Tech > Audio > Speakers"]
-    expect group(svg, "links")[0].contains(`stroke="#b8c1cb"`) and svg.contains(">1 rename<")
+    expect svg.curves()[0].colors == [gray] and svg.says("1 rename")
   })
 }
 
 test "either side may be empty" with scenarios {
   with_store(() => {
-    dropped = department(
+    dropped = saved_picture(
       "--only 'Office > Fax Machines'",
       "0 crossings; showing 1 of 13 old categories and 0 of 11 new",
     )
-    expect element(dropped, "old", "Office > Fax Machines").contains(`fill="#c42b2b"`)
-    expect titles(dropped, "new") == []
+    expect dropped.label(:old_tree, "Office > Fax Machines").name.color == red
+    expect dropped.label_titles(:new_tree) == []
 
-    added = department(
+    added = saved_picture(
       "--only 'Tech > Drones'",
       "0 crossings; showing 0 of 13 old categories and 1 of 11 new",
     )
-    expect titles(added, "old") == [] and titles(added, "new") == ["Tech", "Tech > Drones"]
+    expect added.label_titles(:old_tree) == []
+      and added.label_titles(:new_tree) == ["Tech", "Tech > Drones"]
   })
 }
 
 test "a department can be expanded" with scenarios {
   with_store(() => {
-    _ = department(
+    _ = saved_picture(
       "--expand --only Outdoors",
       "0 crossings, down from 1; showing 2 of 13 old categories and 2 of 11 new",
     )
@@ -441,58 +425,58 @@ fn with_linked_store(scene: fn()) {
   })
 }
 
-const notice = ">Changed links only<"
+const notice = "Changed links only"
 
 test "--changed shows just the links that lead somewhere new" with scenarios {
   with_linked_store(() => {
-    svg = department(
+    svg = saved_picture(
       "--changed --keep-order",
       "6 crossings; showing 8 of 11 old categories and 7 of 11 new",
     )
-    expect svg.contains(notice) and listed_below(svg) == []
+    expect svg.says(notice) and svg.band_texts("elsewhere") == []
     expect ["Pans", "Knives", "Pens", "Drones"].all(name => not svg.contains(name))
-    expect element(svg, "old", "Electronics").contains(blue)
-    expect element(svg, "new", "Tech").contains(blue)
-    expect element(svg, "links", "unchanged: Electronics > Audio → Tech > Audio")
-      .contains(`stroke="#b8c1cb" stroke-width="6"`)
-    expect element(svg, "links", "move: Home > Garden → Outdoors > Garden")
-      .contains(`stroke="#dd7500" stroke-width="6"`)
-    expect element(svg, "old", "Home").contains(">4 of 6 shown<")
+    expect svg.label(:old_tree, "Electronics").name.color == blue
+    expect svg.label(:new_tree, "Tech").name.color == blue
+    audio = svg.curve("unchanged: Electronics > Audio → Tech > Audio")
+    expect audio.colors == [gray] and audio.thickness == 6
+    garden = svg.curve("move: Home > Garden → Outdoors > Garden")
+    expect garden.colors == [orange] and garden.thickness == 6
+    expect svg.label(:old_tree, "Home").note == "4 of 6 shown"
   })
 }
 
 test "the changed links can be expanded" with scenarios {
   with_linked_store(() => {
-    svg = department(
+    svg = saved_picture(
       "--changed --expand --keep-order",
       "15 crossings; showing 8 of 11 old categories and 7 of 11 new",
     )
-    expect titles(svg, "old").has("Electronics > Audio > Speakers")
-    expect titles(svg, "new").has("Outdoors > Garden > Seeds")
+    expect svg.label_titles(:old_tree).has("Electronics > Audio > Speakers")
+    expect svg.label_titles(:new_tree).has("Outdoors > Garden > Seeds")
     expect not svg.contains(" inside<")
   })
 }
 
 test "--changed with --only shows a department's changed links, if it has any" with scenarios {
   with_linked_store(() => {
-    kitchen = department(
+    kitchen = saved_picture(
       "--changed --only 'Home > Kitchen'",
       "0 crossings; showing 1 of 11 old categories and 1 of 11 new",
     )
-    expect titles(kitchen, "links") == ["move: Home > Kitchen > Lunch Boxes → Office > Lunch Boxes"]
-    expect kitchen.contains(notice) and kitchen.contains(">Home > Kitchen</text>")
+    expect kitchen.curve_titles() == ["move: Home > Kitchen > Lunch Boxes → Office > Lunch Boxes"]
+    expect kitchen.says(notice) and kitchen.band_texts("only").has("Home > Kitchen")
 
-    pens = department(
+    pens = saved_picture(
       "--changed --only 'Office > Pens'",
       "0 crossings; showing 0 of 11 old categories and 0 of 11 new",
     )
-    expect titles(pens, "old") == [] and titles(pens, "new") == []
+    expect pens.label_titles(:old_tree) == [] and pens.label_titles(:new_tree) == []
   })
 }
 
-fn changed_in(files: [Text], summary: Str) -> Text {
+fn changed_in(files: [Text], summary: Str) -> Svg {
   write_inputs(files)
-  department("--changed", summary)
+  saved_picture("--changed", summary)
 }
 
 test "all of a split is changed, even the link that keeps its path" with scenarios {
@@ -505,7 +489,7 @@ test "all of a split is changed, even the link that keeps its path" with scenari
       ],
       "0 crossings; showing 1 of 2 old categories and 2 of 3 new",
     )
-    expect group(svg, "links").map(line => line.contains(`stroke="#00936a"`)) == [true, true]
+    expect svg.curves().map(curve => curve.colors) == [[green], [green]]
     expect not svg.contains("Hats")
   })
 }
@@ -520,9 +504,9 @@ test "the changed links are untangled by themselves" with scenarios {
       ],
       "0 crossings, down from 1; showing 2 of 4 old categories and 2 of 4 new",
     )
-    expect titles(svg, "links")
+    expect svg.curve_titles().sorted()
       == ["move: Home > Mugs → Office > Mugs", "move: Office > Lamps → Home > Lamps"]
-    expect group(svg, "links").all(line => line.contains(`stroke="#dd7500"`))
+    expect svg.curves().all(curve => curve.colors == [orange])
   })
 }
 
@@ -536,10 +520,10 @@ test "with no changed link, there are still headings and a legend" with scenario
       ],
       "0 crossings; showing 0 of 2 old categories and 0 of 2 new",
     )
-    expect ["old", "new", "links"].all(id => group(svg, id) == [])
-    expect svg.contains(notice) and svg.contains(">Old tree<") and svg.contains(">New tree<")
+    expect Side.all.all(side => svg.labels(side) == []) and svg.curves() == []
+    expect svg.says(notice) and svg.says("Old tree") and svg.says("New tree")
     for count in ["0 unchanged", "0 renames", "0 moves", "0 splits", "0 merges"] {
-      expect svg.contains(">{count}<")
+      expect svg.says(count)
     }
   })
 }
@@ -553,10 +537,10 @@ test "--changed lists every category with no destination, even a picked one" wit
         "0 crossings; showing 0 of 13 old categories and 0 of 11 new",
       ),
     )
-    svg = department("--changed --keep-order {options}", summary)
-    expect listed_below(svg)
+    svg = saved_picture("--changed --keep-order {options}", summary)
+    expect svg.band_texts("elsewhere")
       == ["No destination", "Electronics > MP3 Players", "Office > Fax Machines"]
-    expect svg.count("MP3 Players") == 1 and not svg.contains(">no destination<")
+    expect svg.source.count("MP3 Players") == 1 and not svg.says("no destination")
   })
 }
 
@@ -567,12 +551,12 @@ test "with --changed, the caption counts the list below, which isn't \"elsewhere
       "Home\n  Lighting\nOffice\n  Pens\n",
       "old,new\nLamps,Lighting\nPens,Pens\n",
     ])
-    svg = department(
+    svg = saved_picture(
       "--changed --only Home",
       "0 crossings; showing 1 of 4 old categories and 1 of 2 new",
     )
-    expect svg.contains(">1 of 4 categories, 2 with no destination (2 listed below)<")
-    expect listed_below(svg) == ["No destination", "Home > Fax", "Office > Telex"]
+    expect svg.says("1 of 4 categories, 2 with no destination (2 listed below)")
+    expect svg.band_texts("elsewhere") == ["No destination", "Home > Fax", "Office > Telex"]
   })
 }
 
@@ -615,13 +599,12 @@ test "other quotes are part of a name, in the trees, the links and --only" with 
       `"Pipes, 2""","Pipes, 2""",""`,
     ]
     write_inputs([paths.join("\n"), paths.join("\n"), rows.join("\n")])
-    svg = department(
+    svg = saved_picture(
       `--expand --only 'TVs 50"' --only '"Green" Living' --only Home --only '"Sale"'`,
       "0 crossings; showing 4 of 4 old categories and 4 of 4 new",
     )
-    expect titles(svg.replace("&quot;", `"`), "links")
-      == paths.map(path => "unchanged: {path} → {path}")
-    expect group(svg, "links").all(line => line.contains(`stroke="#b8c1cb"`))
+    expect svg.curve_titles().sorted() == paths.map(path => "unchanged: {path} → {path}")
+    expect svg.curves().all(curve => curve.colors == [gray])
   })
 }
 
