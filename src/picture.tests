@@ -3,49 +3,19 @@ import unicode
 import ./comparison { Steps, compare }
 import ./department { find_scope }
 import ./model
+import ./readback {
+  Branch, DrawnLabel, Side, Svg, blue, colors_of, gray, green, orange, purple, red,
+}
 import ./redirects { keep_changed }
-import ./samples { Files, Names, grouped, random_files, random_plan, sample }
-
-// A category or a link, with the numbers of its first path.
-type Shape { title: Text, numbers: List<Int>, source: Text }
-
-fn between(text: Str, start: Str, end: Str) -> Text {
-  (_, some(rest)) = text.cut_text(start) else panic("there's no {start}")
-  rest.cut_text(end).0
-}
-
-fn shapes(svg: Str, group: Str) -> List<Shape> {
-  between(svg, "<g id=\"{group}\">", "\n</g>")
-    .lines()
-    .filter(line => not line.is_empty())
-    .map(line => Shape {
-      title: between(line, "<title>", "</title>").replace("&gt;", ">"),
-      numbers: between(line, ` d="`, `"`).words().filter_map(word => word.to_int()),
-      source: line,
-    })
-}
-
-fn Shape.start_y(self) -> Int { @numbers[1] }
-
-fn Shape.end_y(self) -> Int { @numbers[7] }
-
-// The middle of a category's label.
-fn Shape.y(self) -> Int {
-  (between(@source, ` y="`, `"`).to_int() else panic("y is a number")) + 10
-}
-
-fn titled(shapes: [Shape], title: Str) -> Shape {
-  [only] = shapes.filter(shape => shape.title == title) else panic("{title} isn't there once")
-  only
-}
+import ./samples { Files, Names, grouped, is_within, random_files, random_plan, sample }
 
 fn scope_of(plan: Plan, only: [Text], changed: Bool) -> Scope {
   scope = find_scope(plan, only)
   if changed { keep_changed(plan, scope) } else { scope }
 }
 
-fn drawn(plan: Plan, steps: Steps = Steps {}, only: [Text] = [], changed: Bool = false) -> Text {
-  draw(plan, compare(plan, scope_of(plan, only, changed), steps))
+fn drawn(plan: Plan, steps: Steps = Steps {}, only: [Text] = [], changed: Bool = false) -> Svg {
+  Svg { source: draw(plan, compare(plan, scope_of(plan, only, changed), steps)) }
 }
 
 // Each random plan, with and without some paths for --only, and with and without --changed.
@@ -64,13 +34,14 @@ test "the count is that of the curves that cross" (seed: u32, steps: Steps) {
   for (files, only, changed) in random_cases(seed) {
     plan = files.plan()
     comparison = compare(plan, scope_of(plan, only, changed), steps)
-    svg = draw(plan, comparison)
-    curves = shapes(svg, "links")
+    svg = Svg { source: draw(plan, comparison) }
+    curves = svg.curves()
     var crossings = 0
     for at, a in curves {
       for b in curves[..at] {
-        expect [0, 2, 4, 6].all(x => a.numbers[x] == b.numbers[x])
-        if (a.start_y() - b.start_y()) * (a.end_y() - b.end_y()) < 0 { crossings += 1 }
+        expect a.start.x == b.start.x and a.end.x == b.end.x
+        expect a.bends.0.x == b.bends.0.x and a.bends.1.x == b.bends.1.x
+        if (a.start.y - b.start.y) * (a.end.y - b.end.y) < 0 { crossings += 1 }
       }
     }
 
@@ -81,35 +52,32 @@ test "the count is that of the curves that cross" (seed: u32, steps: Steps) {
 
 test "each category's branch comes from its own parent" (seed: u32, steps: Steps) {
   svg = drawn(random_plan(seed), steps)
-  for side in ["old", "new"] {
-    categories = shapes(svg, side)
-    for category in categories {
-      expect category.numbers[7] == category.y()
-      if category.title.cut_last('>') is (parent, some(_)) {
-        expect category.start_y() == titled(categories, parent.trim()).y()
+  for side in Side.all {
+    for label in svg.labels(side) {
+      expect label.branch.end.y == label.y()
+      if label.parent() is some(parent) {
+        expect label.branch.start.y == svg.label(side, parent).y()
       }
     }
   }
 }
 
-fn Shape.contains(self, other: Shape) -> Bool { "{other.title} >".starts_with("{@title} >") }
+fn DrawnLabel.contains(self, other: DrawnLabel) -> Bool { is_within(other.path, @path) }
 
 test "each shown leaf is in one row, and a section's rows stay together" (seed: u32, steps: Steps) {
   for (files, only, changed) in random_cases(seed) {
     (svg, shown) = (drawn(files.plan(), steps, only, changed), model.shown(files, only, changed))
-    for (side, leaves) in [("old", shown.old_leaves), ("new", shown.new_leaves)] {
-      labels = shapes(svg, side)
+    for (side, leaves) in [(Side.old_tree, shown.old_leaves), (Side.new_tree, shown.new_leaves)] {
+      labels = svg.labels(side)
       rows = labels
         .filter(label => labels.count(other => label.contains(other)) == 1)
         .sorted_by(row => row.y())
       expect Set.of(labels.map(label => label.title)).size == labels.size
-      for leaf in leaves {
-        expect rows.count(row => "{leaf.join(" > ")} >".starts_with("{row.title} >")) == 1
-      }
+      for leaf in leaves { expect rows.count(row => is_within(leaf, row.path)) == 1 }
 
       for row in rows {
-        inside = leaves.count(leaf => leaf.join(" > ").starts_with("{row.title} >"))
-        expect row.source.contains(">{inside} inside<") == (inside > 0)
+        inside = leaves.count(leaf => leaf != row.path and is_within(leaf, row.path))
+        expect (row.note == "{inside} inside") == (inside > 0)
       }
 
       for label in labels {
@@ -119,8 +87,8 @@ test "each shown leaf is in one row, and a section's rows stay together" (seed: 
   }
 }
 
-fn count_in(leaves: [Names], label: Shape) -> Int {
-  leaves.count(leaf => "{leaf.join(" > ")} >".starts_with("{label.title} >"))
+fn count_in(leaves: [Names], label: DrawnLabel) -> Int {
+  leaves.count(leaf => is_within(leaf, label.path))
 }
 
 test "only what's shown is drawn, and a partly shown section is open and says so" (
@@ -131,17 +99,17 @@ test "only what's shown is drawn, and a partly shown section is open and says so
     (svg, shown) = (drawn(files.plan(), steps, only, changed), model.shown(files, only, changed))
     whole = drawn(files.plan(), steps)
     for (side, leaves, all) in [
-      ("old", shown.old_leaves, files.old_leaves),
-      ("new", shown.new_leaves, files.new_leaves),
+      (Side.old_tree, shown.old_leaves, files.old_leaves),
+      (Side.new_tree, shown.new_leaves, files.new_leaves),
     ] {
-      collapsed = shapes(whole, side).filter(label => label.source.contains(" inside<"))
-      for label in shapes(svg, side) {
+      collapsed = whole.labels(side).filter(label => label.is_collapsed())
+      for label in svg.labels(side) {
         (count, total) = (count_in(leaves, label), count_in(all, label))
         expect count > 0
-        expect label.source.contains(" shown<") == (count < total)
-        expect label.source.contains(">{count} of {total} shown<") == (count < total)
-        is_section = not all.any(leaf => leaf.join(" > ") == label.title)
-        expect label.source.contains(" inside<")
+        expect label.note.ends_with(" shown") == (count < total)
+        expect (label.note == "{count} of {total} shown") == (count < total)
+        is_section = not all.has(label.path)
+        expect label.is_collapsed()
           == (is_section and count == total and collapsed.any(other => other.contains(label)))
       }
     }
@@ -157,23 +125,11 @@ test "the leaves with no destination are all drawn, and marked" (seed: u32, step
     }
   }
 
-  marked =
-    shapes(drawn(plan, steps), "old").filter(shape => shape.source.contains("no destination"))
-  expect marked.map(shape => shape.title).sorted() == expected.sorted()
+  expect dropped_paths(drawn(plan, steps).labels(:old_tree)).sorted() == expected.sorted()
 }
 
-// The elements of a listing, from its heading down. There are none if it isn't drawn.
-fn listing(svg: Str, id: Str) -> List<Text> {
-  if not svg.contains("<g id=\"{id}\">") { return [] }
-  between(svg, "<g id=\"{id}\">\n", "\n</g>").lines().map(line => "{line}")
-}
-
-fn words_of(element: Str) -> Text { between(element, ">", "<").replace("&gt;", ">") }
-
-fn listed(svg: Str, id: Str) -> List<Text> { listing(svg, id).map(line => words_of(line)) }
-
-fn dropped_paths(labels: [Shape]) -> List<Text> {
-  labels.filter(label => label.source.contains(">no destination<")).map(label => label.title)
+fn dropped_paths(labels: [DrawnLabel]) -> List<Text> {
+  labels.filter(label => label.note == "no destination").map(label => label.title)
 }
 
 test "each leaf with no destination is in the tree, or else in red below it" (
@@ -182,23 +138,17 @@ test "each leaf with no destination is in the tree, or else in red below it" (
 ) {
   for (files, only, changed) in random_cases(seed) {
     svg = drawn(files.plan(), steps, only, changed)
-    in_tree = dropped_paths(shapes(svg, "old"))
-    dropped = files.old_leaves.filter(leaf => files.rows.all(row => row.0 != leaf))
+    in_tree = dropped_paths(svg.labels(:old_tree))
     title = if changed { "No destination" } else { "No destination elsewhere" }
-    below = listed(svg, "elsewhere").filter(line => line != title)
-    expect (in_tree + below).sorted() == dropped.map(leaf => leaf.join(" > ")).sorted()
-    expect svg.count("No destination") == Int(not below.is_empty())
-    expect listing(svg, "elsewhere").all(line => line.contains(`fill="#c42b2b"`))
+    below = svg.band_texts("elsewhere").filter(line => line != title)
+    expect (in_tree + below).sorted() == files.dropped()
+    expect svg.source.count("No destination") == Int(not below.is_empty())
+    expect svg.band("elsewhere").all(words => words.color == red)
 
     in_order =
-      shapes(drawn(files.plan(), Steps { untangle: false }), "old").sorted_by(label => label.y())
+      drawn(files.plan(), Steps { untangle: false }).labels(:old_tree).sorted_by(label => label.y())
     expect below == dropped_paths(in_order).filter(path => not in_tree.has(path))
   }
-}
-
-// The line under each of the three headings.
-fn captions_of(svg: Str) -> List<Text> {
-  svg.lines()[2..5].map(line => words_of(line.cut_text("</text>").1 else ""))
 }
 
 test "whatever the options, the caption counts every loss, and says how many are listed" (
@@ -207,64 +157,48 @@ test "whatever the options, the caption counts every loss, and says how many are
 ) {
   for (files, only, changed) in random_cases(seed) {
     svg = drawn(files.plan(), steps, only, changed)
-    lost = files.old_leaves.count(leaf => files.rows.all(row => row.0 != leaf))
-    below = lost - dropped_paths(shapes(svg, "old")).size
+    lost = files.dropped().size
+    below = lost - dropped_paths(svg.labels(:old_tree)).size
     ending = if below == 0 { "" } else { " ({below} listed below)" }
-    expect captions_of(svg)[0].ends_with(", {lost} with no destination{ending}")
+    expect svg.captions()[0].ends_with(", {lost} with no destination{ending}")
   }
 }
 
 test "the list below is in the tree's order, even if the file lists a section apart" {
   svg = drawn(sample("A > a; B > b; A > c; d", "d", "d,d"), only: ["d"])
-  expect listed(svg, "elsewhere") == ["No destination elsewhere", "A > a", "A > c", "B > b"]
+  expect svg.band_texts("elsewhere") == ["No destination elsewhere", "A > a", "A > c", "B > b"]
 }
 
 test "the picture names each path once" {
   plan = sample("A > a; b", "A > a; b", "a,a; b,b")
-  expect listed(drawn(plan, only: ["b", "A\u{200b}  > a", "A", "A > a"]), "only")
+  expect drawn(plan, only: ["b", "A\u{200b}  > a", "A", "A > a"]).band_texts("only")
     == ["Showing only", "b", "A > a", "A"]
-  expect listed(drawn(plan), "only") == []
+  expect drawn(plan).band_texts("only") == []
 }
 
 test "the picture says so when it has just the changed links, even if that's all or none" {
   plan = sample("A > a", each("A > a", "B > a"), "a,a")
   only: List<Text> = each([], ["A"])
-  expect listed(drawn(plan, only: only, changed: true), "changed") == ["Changed links only"]
+  expect drawn(plan, only: only, changed: true).band_texts("changed") == ["Changed links only"]
   expect not drawn(plan, only: only).contains("Changed links only")
 }
 
-// The colors of a line's strokes, from the bottom one up.
-fn Shape.colors(self) -> Text {
-  @source.split_text(`stroke="`).list()[1..].map(rest => rest[..7]).join(" ")
-}
-
-table colors(change: Change) -> Str {
-  :unchanged       => "#b8c1cb"
-  :rename          => "#1670c9"
-  :move            => "#dd7500"
-  :split           => "#00936a"
-  :merge           => "#ad3fa8"
-  :split_and_merge => "#00936a #ad3fa8"
-}
-
-fn check_links(files: Files, only: [Text], changed: Bool, svg: Str) {
-  (old_labels, new_labels, curves) = (shapes(svg, "old"), shapes(svg, "new"), shapes(svg, "links"))
+fn check_links(files: Files, only: [Text], changed: Bool, svg: Svg) {
+  (old_labels, new_labels, curves) = (svg.labels(:old_tree), svg.labels(:new_tree), svg.curves())
   renamed = model.renamed_sections(files)
   var used = Set<Text>()
   for (source, target) in model.shown(files, only, changed).rows {
-    (from, to) = (source.join(" > "), target.join(" > "))
-    start = nearest(old_labels, from)
-    end = nearest(new_labels, to)
-    expect from.trim_prefix(start.title) == to.trim_prefix(end.title)
+    (start, end) = (nearest(old_labels, source), nearest(new_labels, target))
+    expect source[start.path.size..] == target[end.path.size..]
 
-    [curve] = curves.filter(c => c.start_y() == start.y() and c.end_y() == end.y())
+    [curve] = curves.filter(c => c.start.y == start.y() and c.end.y == end.y())
       else panic("one curve joins them")
     used.add(curve.title)
     expect curve.title.ends_with(": {start.title} → {end.title}")
-    expect curve.source.contains(`stroke-width="6"`) == (start.title != from)
+    expect (curve.thickness == 6) == (start.path != source)
     change = model.change(files, source, target)
     is_in_renamed_section = change is :unchanged and renamed.has((start.title, end.title))
-    expect curve.colors() == colors(if is_in_renamed_section { :rename } else { change })
+    expect curve.colors == colors_of(if is_in_renamed_section { :rename } else { change })
   }
 
   expect used.size == curves.size
@@ -280,11 +214,8 @@ test "each shown link has one curve between its labels, in its color, and there'
 }
 
 // Each line that isn't gray, with its colors.
-fn colored_lines(svg: Str) -> List<(Text, Text)> {
-  shapes(svg, "links")
-    .map(line => (line.title, line.colors()))
-    .filter(((_, ink)) => ink != colors(:unchanged))
-    .sorted()
+fn colored_lines(svg: Svg) -> List<(Text, List<Text>)> {
+  svg.curves().map(line => (line.title, line.colors)).filter(((_, ink)) => ink != [gray]).sorted()
 }
 
 test "the colored lines are the same with --changed as without it" (seed: u32, steps: Steps) {
@@ -298,8 +229,9 @@ test "the colored lines are the same with --changed as without it" (seed: u32, s
 test "with --changed, only a split's or a merge's line keeps its path" (seed: u32, steps: Steps) {
   for (files, only, changed) in random_cases(seed) {
     if not changed { continue }
-    for title in link_titles(drawn(files.plan(), steps, only, changed)) {
-      (from, to) = (between(title, ": ", " → "), between(title, " → ", "\n"))
+    for title in drawn(files.plan(), steps, only, changed).curve_titles() {
+      (_, some(ends)) = title.cut_text(": ") else panic("a title begins with its kind of change")
+      (from, some(to)) = ends.cut_text(" → ") else panic("a title has both ends")
       if from == to {
         expect model.links(files).count(row => row.0.join(" > ") == from or row.1.join(" > ") == to)
           > 1
@@ -313,11 +245,11 @@ test "the blue sections are the renamed ones" (seed: u32, steps: Steps) {
     svg = drawn(files.plan(), steps, only, changed)
     renamed = model.renamed_sections(files)
     for (side, paths) in [
-      ("old", renamed.map(pair => pair.0)),
-      ("new", renamed.map(pair => pair.1)),
+      (Side.old_tree, renamed.map(pair => pair.0)),
+      (Side.new_tree, renamed.map(pair => pair.1)),
     ] {
-      for label in shapes(svg, side) {
-        expect label.source.contains(`fill="#e1effc"`) == paths.has(label.title)
+      for label in svg.labels(side) {
+        expect (label.box.fill == "#e1effc") == paths.has(label.title)
       }
     }
   }
@@ -326,62 +258,30 @@ test "the blue sections are the renamed ones" (seed: u32, steps: Steps) {
 test "the legend and the captions count what's shown" (seed: u32, steps: Steps) {
   for (files, only, changed) in random_cases(seed) {
     svg = drawn(files.plan(), steps, only, changed)
-    lines = between(svg, `<g id="legend">`, "\n</g>").lines().filter(line => line.contains("<text"))
-    listed = lines.map(
-      line => (
-        between(line, `fill="#1f2933">`, "<"),
-        Shape { title: "", numbers: [], source: line }.colors(),
-      )
-    )
-    expect listed
-      == model.legend(files, only, changed).map(((text, change)) => (text, "{colors(change)}"))
-    for caption in model.captions(files, only, changed) { expect svg.contains(">{caption}<") }
+    entries = svg.legend().entries
+    expect entries.map(entry => (entry.words.text, entry.colors))
+      == model.legend(files, only, changed).map(((text, change)) => (text, colors_of(change)))
+    expect entries.all(entry => entry.words.color == "#1f2933")
+    for caption in model.captions(files, only, changed) { expect svg.says(caption) }
   }
 }
 
 // Finds a leaf's label, or that of the section that it's collapsed into.
-fn nearest(labels: [Shape], path: Str) -> Shape {
-  labels
-      .filter(label => "{path} >".starts_with("{label.title} >"))
-      .max_by(label => label.title.size)
+fn nearest(labels: [DrawnLabel], leaf: Names) -> DrawnLabel {
+  labels.filter(label => is_within(leaf, label.path)).max_by(label => label.path.size)
     else panic("a top-level category is always drawn")
 }
 
-// Reads a number from the first element with this tag.
-fn attribute(source: Str, tag: Str, name: Str) -> Int {
-  between(between(source, "<{tag}", ">"), " {name}=\"", `"`).to_int()
-    else panic("{name} is a number")
-}
-
-// The ends of a label's box that are toward its tree's root and toward the other tree.
-fn Shape.outer_and_inner(self, side: Str) -> (Int, Int) {
-  left = attribute(@source, "rect", "x")
-  right = left + attribute(@source, "rect", "width")
-  if side == "old" { (left, right) } else { (right, left) }
-}
-
-fn Shape.parent(self) -> Text? {
-  (parent, some(_)) = @title.cut_last('>') else return none
-  "{parent.trim()}"
-}
-
-fn check_labels_are_on_the_page(svg: Str) {
-  (width, height) = (attribute(svg, "svg", "width"), attribute(svg, "svg", "height"))
-  expect between(svg, `viewBox="`, `"`) == "0 0 {width} {height}"
-  top = between(svg, "translate(0 ", ")").to_int() else panic("the trees are moved down")
-  legend_band = between(svg, `<g id="legend">`, "\n</g>")
-  header = attribute(legend_band, "rect", "y") + attribute(legend_band, "rect", "height")
-  for side in ["old", "new"] {
-    for label in shapes(svg, side) {
-      (x, y) = (attribute(label.source, "rect", "x"), attribute(label.source, "rect", "y"))
-      right = x + attribute(label.source, "rect", "width")
-      bottom = y + attribute(label.source, "rect", "height")
-      expect 0 <= x < right <= width and header <= top + y < top + bottom <= height
-      expect x < attribute(label.source, "text", "x") < right
-      expect y < attribute(label.source, "text", "y") < bottom
-      name = between(between(label.source, "<text", "</g>"), ">", "<")
-      expect name == label.title.split_text(" > ").last()
-    }
+fn check_labels_are_on_the_page(svg: Svg) {
+  (width, height, top) = (svg.width(), svg.height(), svg.trees_top())
+  expect svg.view_box() == "0 0 {width} {height}"
+  header_bottom = svg.legend().box.bottom
+  for label in svg.all_labels() {
+    (box, name) = (label.box, label.name)
+    expect 0 <= box.left < box.right <= width
+    expect header_bottom <= top + box.top < top + box.bottom <= height
+    expect box.left < name.x < box.right and box.top < name.y < box.bottom
+    expect name.text == label.path.last()
   }
 }
 
@@ -399,27 +299,22 @@ test "the page grows to hold long names" {
 }
 
 // From the top down come the legend, the notice, the paths, the trees, the list and the page's end.
-fn check_listings_have_room(svg: Str) {
-  top = between(svg, "translate(0 ", ")").to_int() else panic("the trees are moved down")
-  band = between(svg, `<g id="legend">`, "\n</g>")
-  rows = (shapes(svg, "old") + shapes(svg, "new")).map(label => top + label.y()).sorted()
-  var spans: List<(Int, Int)> = [
-    (0, attribute(band, "rect", "y") + attribute(band, "rect", "height")),
-  ]
+fn check_listings_have_room(svg: Svg) {
+  top = svg.trees_top()
+  boxes = svg.all_labels().map(label => label.box).sorted_by(box => box.top)
+  var spans: List<(Int, Int)> = [(0, svg.legend().box.bottom)]
   for id in ["changed", "only", "elsewhere"] {
-    if id == "elsewhere" and not rows.is_empty() {
-      spans.push((rows[0] - 10, rows[rows.size - 1] + 10))
+    if id == "elsewhere" and not boxes.is_empty() {
+      spans.push((top + boxes[0].top, top + boxes[boxes.size - 1].bottom))
     }
 
-    for line in listing(svg, id) {
-      (x, y) = (attribute(line, "text", "x"), attribute(line, "text", "y"))
-      expect 0 < x and x + text_width(words_of(line)) < attribute(svg, "svg", "width")
-      spans.push((y - font_size, y + 4))
+    for words in svg.band(id) {
+      expect 0 < words.x and words.x + text_width(words.text) < svg.width()
+      spans.push((words.y - font_size, words.y + 4))
     }
   }
 
-  height = attribute(svg, "svg", "height")
-  spans.push((height, height))
+  spans.push((svg.height(), svg.height()))
   for at in 1..spans.size { expect spans[at - 1].1 < spans[at].0 }
 }
 
@@ -446,45 +341,42 @@ test "a department's long captions stay apart" {
     names.map(name => "{name},{name}").join("; "),
   )
   svg = drawn(plan, only: ["A"])
-  [left, middle, right] = captions_of(svg) else panic("there are three captions")
+  [left, middle, right] = svg.captions() else panic("there are three captions")
   expect (left, middle)
     == ("4,000 of 4,000 categories, 2,000 with no destination", "0 crossings, down from 1,999,000")
-  room = (attribute(svg, "svg", "width") - text_width(middle)) / 2 - margin
+  room = (svg.width() - text_width(middle)) / 2 - margin
   expect text_width(left) < room and text_width(right) < room
   expect Captions { left, middle, right }.width() > headings_width
 }
 
 test "a branch touches its parent, and no other section's fork" (seed: u32, steps: Steps) {
   svg = drawn(random_plan(seed), steps)
-  for side in ["old", "new"] {
-    labels = shapes(svg, side)
+  for side in Side.all {
+    labels = svg.labels(side)
     for label in labels {
-      expect label.numbers[8] == label.outer_and_inner(side).0
-      if label.parent() is some(parent) {
-        expect label.numbers[0] == titled(labels, parent).outer_and_inner(side).1
-      }
-
-      (start, fork, end) = (label.numbers[0], label.numbers[2], label.numbers[8])
-      expect min(start, end) <= fork <= max(start, end)
+      Branch { start, fork_x, end } = label.branch
+      expect end.x == label.outer_x(side)
+      if label.parent() is some(parent) { expect start.x == svg.label(side, parent).inner_x(side) }
+      expect min(start.x, end.x) <= fork_x <= max(start.x, end.x)
       for other in labels {
-        if other.parent() == label.parent() or other.numbers[2] != fork { continue }
-        expect max(label.start_y(), label.y()) < min(other.start_y(), other.y())
-          or max(other.start_y(), other.y()) < min(label.start_y(), label.y())
+        if other.parent() == label.parent() or other.branch.fork_x != fork_x { continue }
+        expect max(start.y, label.y()) < min(other.branch.start.y, other.y())
+          or max(other.branch.start.y, other.y()) < min(start.y, label.y())
       }
     }
   }
 }
 
 // The count is only right for curves of this shape, which cross once or never.
-fn check_curves_span_the_gap(svg: Str) {
-  for curve in shapes(svg, "links") {
-    [x1, y1, bend_x1, bend_y1, bend_x2, bend_y2, x2, y2] =
-      curve.numbers else panic("it's one curve")
-    expect x1 < bend_x1 <= bend_x2 < x2 and bend_y1 == y1 and bend_y2 == y2
-    expect curve.source.contains("cx=\"{x1}\" cy=\"{y1}\"")
-    expect curve.source.contains("cx=\"{x2}\" cy=\"{y2}\"")
-    expect shapes(svg, "old").map(label => label.outer_and_inner("old").1).max() == x1 - inset
-    expect shapes(svg, "new").map(label => label.outer_and_inner("new").1).min() == x2 + inset
+fn check_curves_span_the_gap(svg: Svg) {
+  old_edge = svg.labels(:old_tree).map(label => label.box.right).max()
+  new_edge = svg.labels(:new_tree).map(label => label.box.left).min()
+  for curve in svg.curves() {
+    (start, (first_bend, second_bend), end) = (curve.start, curve.bends, curve.end)
+    expect start.x < first_bend.x <= second_bend.x < end.x
+    expect first_bend.y == start.y and second_bend.y == end.y
+    expect curve.dots == [start, end]
+    expect old_edge == start.x - inset and new_edge == end.x + inset
   }
 }
 
@@ -494,33 +386,25 @@ test "the curves span the gap between the trees, with the gray ones underneath" 
 ) {
   svg = drawn(random_plan(seed), steps)
   check_curves_span_the_gap(svg)
-  expect shapes(svg, "links").map(curve => curve.colors() != colors(:unchanged)).is_sorted()
+  expect svg.curves().map(curve => curve.colors != [gray]).is_sorted()
 }
 
 test "the red labels are the old leaves with no destination" (seed: u32, steps: Steps) {
   for files in random_files(seed) {
     svg = drawn(files.plan(), steps)
-    dropped = files.old_leaves.filter(leaf => files.rows.all(row => row.0 != leaf))
-    red = (shapes(svg, "old") + shapes(svg, "new")).filter(
-      label => label.source.contains(`fill="#c42b2b"`)
-    )
-    expect red.map(label => label.title).sorted() == dropped.map(leaf => leaf.join(" > ")).sorted()
+    expect svg.labels_in(red).sorted() == files.dropped()
   }
 }
 
 test "each kind of change has its color" {
   plan = sample("a; b; c; d; e", "a; x; S > c; y; z", "a,a; b,x; c,c; d,y; d,z; e,z")
-  links = shapes(drawn(plan), "links")
-  for (title, expected) in [
-    ("unchanged: a → a", "#b8c1cb"),
-    ("rename: b → x", "#1670c9"),
-    ("move: c → S > c", "#dd7500"),
-    ("split: d → y", "#00936a"),
-    ("merge: e → z", "#ad3fa8"),
-    ("split and merge: d → z", "#00936a #ad3fa8"),
-  ] {
-    expect titled(links, title).colors() == expected
-  }
+  svg = drawn(plan)
+  expect svg.curve("unchanged: a → a").colors == [gray]
+  expect svg.curve("rename: b → x").colors == [blue]
+  expect svg.curve("move: c → S > c").colors == [orange]
+  expect svg.curve("split: d → y").colors == [green]
+  expect svg.curve("merge: e → z").colors == [purple]
+  expect svg.curve("split and merge: d → z").colors == [green, purple]
 }
 
 test "a name can't add markup" {
@@ -542,7 +426,7 @@ test "a right-to-left name doesn't pull in the count or the arrow beside it" {
   (kitchen, shoes, boots) = ("מטבח", "נעליים", "מגפיים")
   svg = drawn(sample("{kitchen} > a; {shoes}", "{kitchen} > a; {boots}", "a,a; {shoes},{boots}"))
   expect svg.contains(">{isolated(kitchen)}<tspan")
-  expect link_titles(svg).has("rename: {isolated(shoes)} → {isolated(boots)}")
+  expect svg.curve_titles().has("rename: {isolated(shoes)} → {isolated(boots)}")
 }
 
 // The letters of some right-to-left scripts.
@@ -570,38 +454,23 @@ test "wherever a right-to-left name is written, it's isolated" (
   name = unicode.nfc("1 {right_to_left[Int(pick) % right_to_left.size]}!")
   for files in random_files(seed) {
     svg = drawn(files.with_name(name).plan(), steps)
-    expect svg.count(name) == drawn(files.with_name("?").plan(), steps).count("?")
-    expect svg.count(isolated(name)) == svg.count(name)
+    expect svg.source.count(name) == drawn(files.with_name("?").plan(), steps).source.count("?")
+    expect svg.source.count(isolated(name)) == svg.source.count(name)
 
     renamed = files.with_name(name)
     department = drawn(renamed.plan(), steps, renamed.random_paths(seed))
-    expect department.count(isolated(name)) == department.count(name)
+    expect department.source.count(isolated(name)) == department.source.count(name)
   }
 }
 
 test "a collapsed section isn't a rename while its old name is still there" {
   plan = sample("Sale > a", "Outlet > a; Sale > b", "a,a")
-  expect link_titles(drawn(plan)) == ["move: Sale → Outlet"]
+  expect drawn(plan).curve_titles() == ["move: Sale → Outlet"]
 }
-
-fn Shape.is_blue(self) -> Bool { @source.contains("fill=\"{colors(:rename)}\"") }
-
-fn blue_labels(svg: Str) -> List<Text> {
-  (shapes(svg, "old") + shapes(svg, "new"))
-    .filter(label => label.is_blue())
-    .map(label => label.title)
-}
-
-fn link_titles(svg: Str) -> List<Text> { shapes(svg, "links").map(link => link.title) }
 
 // The legend's counts of what's unchanged, renamed and moved.
-fn first_counts(svg: Str) -> Text {
-  between(svg, `<g id="legend">`, "\n</g>")
-    .lines()
-    .filter(line => line.contains("<text"))
-    .first_items(3)
-    .map(line => between(line, `fill="#1f2933">`, "<"))
-    .join(", ")
+fn first_counts(svg: Svg) -> Text {
+  svg.legend().entries.first_items(3).map(entry => entry.words.text).join(", ")
 }
 
 const departments =
@@ -613,16 +482,16 @@ fn departments_in_home() -> Text { "Home > " + departments.replace("; ", "; Home
 
 test "departments that are grouped in a new section have moved" {
   svg = drawn(sample(departments, departments_in_home(), department_links))
-  expect blue_labels(svg) == []
+  expect svg.labels_in(blue) == []
   expect first_counts(svg) == "0 unchanged, 0 renames, 5 moves"
-  expect link_titles(svg) == ["move: Kitchen → Home > Kitchen", "move: Lamps → Home > Lamps"]
+  expect svg.curve_titles() == ["move: Kitchen → Home > Kitchen", "move: Lamps → Home > Lamps"]
 }
 
 test "departments that are lifted out of a dissolved section have moved" {
   svg = drawn(sample(departments_in_home(), departments, department_links))
-  expect blue_labels(svg) == []
+  expect svg.labels_in(blue) == []
   expect first_counts(svg) == "0 unchanged, 0 renames, 5 moves"
-  expect link_titles(svg) == ["move: Home > Kitchen → Kitchen", "move: Home > Lamps → Lamps"]
+  expect svg.curve_titles() == ["move: Home > Kitchen → Kitchen", "move: Home > Lamps → Lamps"]
 }
 
 test "a section that gets a new name and a new depth shows as moves" {
@@ -632,7 +501,7 @@ test "a section that gets a new name and a new depth shows as moves" {
     "Woks,Woks; Skillets,Skillets",
   )
   svg = drawn(plan, Steps { collapse: false })
-  expect blue_labels(svg) == []
+  expect svg.labels_in(blue) == []
   expect first_counts(svg) == "0 unchanged, 0 renames, 2 moves"
 }
 
@@ -644,7 +513,7 @@ test "a section isn't renamed if under half of the shared links keep their depth
       "Clocks,Clocks; Knives,Knives; Boards,Boards",
     )
   )
-  expect blue_labels(svg) == []
+  expect svg.labels_in(blue) == []
   expect first_counts(svg) == "0 unchanged, 0 renames, 3 moves"
 }
 
@@ -656,7 +525,7 @@ test "a section is renamed if just half of the shared links keep their depth" {
       "Pots,Pots; Seeds,Seeds; Hoses,Hoses; Rakes,Rakes",
     )
   )
-  expect blue_labels(svg) == ["Garden", "Outdoors"]
+  expect svg.labels_in(blue) == ["Garden", "Outdoors"]
   expect first_counts(svg) == "2 unchanged, 1 rename, 2 moves"
 }
 
@@ -668,14 +537,14 @@ test "a section is renamed even if one inside it has its old name" {
       "Flats,Flats; Heels,Heels; Boots,Boots",
     )
   )
-  expect blue_labels(svg) == ["Shoes", "Footwear"]
+  expect svg.labels_in(blue) == ["Shoes", "Footwear"]
   expect first_counts(svg) == "3 unchanged, 1 rename, 0 moves"
-  expect link_titles(svg) == ["rename: Shoes → Footwear"]
+  expect svg.curve_titles() == ["rename: Shoes → Footwear"]
 }
 
 test "one link makes two sections a rename if it's the only link of each" {
   plan = sample("Fax > Cables; Fax > Toner", "Garden > Cables; Garden > Pots", "Cables,Cables")
-  expect blue_labels(drawn(plan)) == ["Fax", "Garden"]
+  expect drawn(plan).labels_in(blue) == ["Fax", "Garden"]
 }
 
 test "grouping categories, or undoing that, moves them and renames nothing" (
@@ -686,8 +555,8 @@ test "grouping categories, or undoing that, moves them and renames nothing" (
   moved = grouping.rows.count(((from, to)) => from != to)
   for files in [grouping, grouping.undone()] {
     svg = drawn(files.plan(), steps)
-    expect blue_labels(svg) == []
-    expect not shapes(svg, "links").any(line => line.is_blue())
+    expect svg.labels_in(blue) == []
+    expect not svg.curves().any(line => line.colors.has(blue))
     expect first_counts(svg)
       == "{files.rows.size - moved} unchanged, 0 renames, {moved.with_noun("move", "moves")}"
   }
@@ -696,11 +565,11 @@ test "grouping categories, or undoing that, moves them and renames nothing" (
 test "a collapsed section's labels are blue just if its line is" (seed: u32) {
   for (files, only, changed) in random_cases(seed) {
     svg = drawn(files.plan(), only: only, changed: changed)
-    for line in shapes(svg, "links") {
-      for (side, y) in [("old", line.start_y()), ("new", line.end_y())] {
-        for label in shapes(svg, side) {
-          if label.y() == y and label.source.contains(" inside<") {
-            expect label.is_blue() == line.is_blue()
+    for line in svg.curves() {
+      for (side, y) in [(Side.old_tree, line.start.y), (Side.new_tree, line.end.y)] {
+        for label in svg.labels(side) {
+          if label.y() == y and label.is_collapsed() {
+            expect label.has_color(blue) == line.colors.has(blue)
           }
         }
       }
@@ -714,25 +583,23 @@ test "a long Armenian path is all on the page" {
   path = "Տուն և այգի > Կենցաղային տեխնիկա > Խոհանոցային պարագաներ > "
     + "Սպասք և սպասքի պարագաներ > Կաթսաներ և թավաներ > Կափարիչներ"
   svg = drawn(sample("{path}; Pens; Fax", "Pens", "Pens,Pens"), only: ["Pens", "Fax"])
-  expect captions_of(svg)[0] == "2 of 3 categories, 2 with no destination (1 listed below)"
-  expect listed(svg, "elsewhere") == ["No destination elsewhere", path]
+  expect svg.captions()[0] == "2 of 3 categories, 2 with no destination (1 listed below)"
+  expect svg.band_texts("elsewhere") == ["No destination elsewhere", path]
   expect room_on_page(svg, "elsewhere") >= 994
 }
 
 test "a long Armenian name stays in its label" {
   name = "Խոհանոցային պարագաներ և կենցաղային տեխնիկա"
   plan = sample("Տուն > {name}", "Տուն > {name}", "{name},{name}")
-  labels = shapes(drawn(plan, Steps { collapse: false }), each("old", "new"))
-  expect titled(labels, "Տուն").room() >= 32 and titled(labels, "Տուն > {name}").room() >= 374
+  (svg, side) = (drawn(plan, Steps { collapse: false }), each(Side.all))
+  expect svg.label(side, "Տուն").room() >= 32 and svg.label(side, "Տուն > {name}").room() >= 374
 }
 
 // How wide a listing's first path can be.
-fn room_on_page(svg: Str, id: Str) -> Int {
-  attribute(svg, "svg", "width") - attribute(listing(svg, id)[1], "text", "x")
-}
+fn room_on_page(svg: Svg, id: Str) -> Int { svg.width() - svg.band(id)[1].x }
 
 // How wide a label's text can be.
-fn Shape.room(self) -> Int { attribute(@source, "rect", "width") - 2 * padding }
+fn DrawnLabel.room(self) -> Int { @box.right - @box.left - 2 * padding }
 
 // The widths are in thousandths of the font's size.
 table Glyph  | text: Str            | width: Int {
@@ -756,7 +623,7 @@ test "a name in wide characters has room wherever it's written" (glyphs: [Glyph;
   name = glyphs.map(glyph => glyph.text).join("").repeat(count)
   width = (count * glyphs.sum(glyph => glyph.width) * font_size).ceil_div(1000)
   plan = sample("{name} > {name}; a", name, "a,{name}")
-  for label in shapes(drawn(plan), "old") + shapes(drawn(plan), "new") {
+  for label in drawn(plan).all_labels() {
     if label.title != "a" { expect label.room() >= width }
   }
 

@@ -1,5 +1,7 @@
 // Reads a picture back from its SVG, for the other modules' tests. It knows that each label, curve
 // and line of text is on a line of its own, and shares no code with what wrote them.
+import ./changes { Change }
+import ./samples { Names, names_in }
 
 pub const gray = "#b8c1cb"
 pub const blue = "#1670c9"
@@ -8,11 +10,21 @@ pub const green = "#00936a"
 pub const purple = "#ad3fa8"
 pub const red = "#c42b2b"
 
+// From the bottom stroke up.
+pub table colors_of(change: Change) -> List<Text> {
+  :unchanged       => [gray]
+  :rename          => [blue]
+  :move            => [orange]
+  :split           => [green]
+  :merge           => [purple]
+  :split_and_merge => [green, purple]
+}
+
 pub data Svg { source: Text }
 
 pub data Point { x: Int, y: Int }
 
-pub data Rect { left: Int, top: Int, right: Int, bottom: Int }
+pub data Rect { left: Int, top: Int, right: Int, bottom: Int, fill: Text }
 
 // `y` is the baseline.
 pub data Words { text: Text, x: Int, y: Int, color: Text }
@@ -26,10 +38,39 @@ pub table Side | id: Str {
 pub data Branch { start: Point, fork_x: Int, end: Point }
 
 // A category. Its heights are measured from the top of the trees, as a curve's are.
-pub data Label { title: Text, name: Words, note: Text, box: Rect, branch: Branch, source: Text }
+pub data DrawnLabel {
+  title: Text,
+  path: Names,
+  name: Words,
+  note: Text,
+  box: Rect,
+  branch: Branch,
+  source: Text,
+}
+
+// The middle of its box.
+pub fn DrawnLabel.y(self) -> Int { (@box.top + @box.bottom) / 2 }
+
+// The ends of its box that are toward its tree's root and toward the other tree.
+pub fn DrawnLabel.outer_x(self, side: Side) -> Int {
+  if side is :old_tree { @box.left } else { @box.right }
+}
+
+pub fn DrawnLabel.inner_x(self, side: Side) -> Int {
+  if side is :old_tree { @box.right } else { @box.left }
+}
+
+// Its parent's title, unless it's at the top level.
+pub fn DrawnLabel.parent(self) -> Text? {
+  if @path.size > 1 { @path[..@path.size - 1].join(" > ") } else { none }
+}
+
+pub fn DrawnLabel.has_color(self, color: Str) -> Bool { @source.contains("fill=\"{color}\"") }
+
+pub fn DrawnLabel.is_collapsed(self) -> Bool { @note.ends_with(" inside") }
 
 // A line between the trees. Its strokes' colors are listed from the bottom one up.
-pub data Curve {
+pub data DrawnCurve {
   title: Text,
   start: Point,
   bends: (Point, Point),
@@ -39,20 +80,61 @@ pub data Curve {
   thickness: Int,
 }
 
+pub data Legend { box: Rect, entries: List<LegendEntry> }
+
+pub data LegendEntry { words: Words, colors: List<Text> }
+
+pub fn Svg.width(self) -> Int { number(element(@source, "svg"), "width") }
+
+pub fn Svg.height(self) -> Int { number(element(@source, "svg"), "height") }
+
+pub fn Svg.view_box(self) -> Text { attribute(element(@source, "svg"), "viewBox") }
+
+pub fn Svg.trees_top(self) -> Int {
+  between(@source, "translate(0 ", ")").to_int() else panic("the trees are moved down")
+}
+
+// The line under each of the three headings.
+pub fn Svg.captions(self) -> List<Text> {
+  [_, left, _, middle, _, right] = elements(@source.cut_text("<g ").0, "text")
+    else panic("there are three headings, each with a caption")
+  [text_of(left), text_of(middle), text_of(right)]
+}
+
+pub fn Svg.legend(self) -> Legend {
+  lines = @group("legend")
+  Legend {
+    box: read_rect(lines[0]),
+    entries: lines[1..].map(line => LegendEntry {
+      words: read_words(line),
+      colors: stroke_colors(line),
+    }),
+  }
+}
+
 pub fn Svg.contains(self, text: Str) -> Bool { @source.contains(text) }
 
 // Whether these are all the words of some element.
 pub fn Svg.says(self, words: Str) -> Bool { @source.contains(">{words}<") }
 
-pub fn Svg.labels(self, side: Side) -> List<Label> { @group(side.id).map(line => read_label(line)) }
+pub fn Svg.labels(self, side: Side) -> List<DrawnLabel> {
+  @group(side.id).map(line => read_label(line))
+}
 
-pub fn Svg.label(self, side: Side, title: Str) -> Label { read_label(@titled(side.id, title)) }
+pub fn Svg.label(self, side: Side, title: Str) -> DrawnLabel { read_label(@titled(side.id, title)) }
 
 pub fn Svg.label_titles(self, side: Side) -> List<Text> { @labels(side).map(label => label.title) }
 
-pub fn Svg.curves(self) -> List<Curve> { @group("links").map(line => read_curve(line)) }
+pub fn Svg.all_labels(self) -> List<DrawnLabel> { @labels(:old_tree) + @labels(:new_tree) }
 
-pub fn Svg.curve(self, title: Str) -> Curve { read_curve(@titled("links", title)) }
+// The titles of the labels in this color, in the old tree and then in the new one.
+pub fn Svg.labels_in(self, color: Str) -> List<Text> {
+  @all_labels().filter(label => label.has_color(color)).map(label => label.title)
+}
+
+pub fn Svg.curves(self) -> List<DrawnCurve> { @group("links").map(line => read_curve(line)) }
+
+pub fn Svg.curve(self, title: Str) -> DrawnCurve { read_curve(@titled("links", title)) }
 
 pub fn Svg.curve_titles(self) -> List<Text> { @curves().map(curve => curve.title) }
 
@@ -75,11 +157,13 @@ fn Svg.titled(self, id: Str, title: Str) -> Text {
   only
 }
 
-fn read_label(source: Str) -> Label {
+fn read_label(source: Str) -> DrawnLabel {
   [start_x, start_y, fork_x, _, _, _, _, end_y, end_x] =
     path_numbers(source) else panic("a branch has one bend")
-  Label {
-    title: content(source, "title"),
+  title = content(source, "title")
+  DrawnLabel {
+    title,
+    path: names_in(title),
     name: read_words(source),
     note: if source.contains("<tspan") { content(source, "tspan") } else { "" },
     box: read_rect(source),
@@ -92,9 +176,9 @@ fn read_label(source: Str) -> Label {
   }
 }
 
-fn read_curve(source: Str) -> Curve {
+fn read_curve(source: Str) -> DrawnCurve {
   [x1, y1, x2, y2, x3, y3, x4, y4] = path_numbers(source) else panic("it's one curve")
-  Curve {
+  DrawnCurve {
     title: content(source, "title"),
     start: Point { x: x1, y: y1 },
     bends: (Point { x: x2, y: y2 }, Point { x: x3, y: y3 }),
@@ -119,7 +203,13 @@ fn read_words(source: Str) -> Words {
 fn read_rect(source: Str) -> Rect {
   rect = element(source, "rect")
   (left, top) = (number(rect, "x"), number(rect, "y"))
-  Rect { left, top, right: left + number(rect, "width"), bottom: top + number(rect, "height") }
+  Rect {
+    left,
+    top,
+    right: left + number(rect, "width"),
+    bottom: top + number(rect, "height"),
+    fill: attribute(rect, "fill"),
+  }
 }
 
 fn stroke_colors(source: Str) -> List<Text> {

@@ -16,6 +16,13 @@ pub fn sample(old_paths: Str, new_paths: Str, link_rows: Str) -> Plan {
 // The names from a top-level category down to this one.
 pub type Names = List<Text>
 
+pub fn names_in(path: Str) -> Names { path.split_text(" > ").map(name => "{name}") }
+
+// Whether a category is this section, or is anywhere below it.
+pub fn is_within(path: [Text], section: [Text]) -> Bool {
+  path.first_items(section.size) == section
+}
+
 // What the three files say: each tree's lowest categories, and the rows of the links.
 pub data Files { old_leaves: List<Names>, new_leaves: List<Names>, rows: List<(Names, Names)> }
 
@@ -27,7 +34,10 @@ pub fn Files.plan(self) -> Plan {
   )
 }
 
-fn split(path: Str) -> Names { path.split_text(" > ").map(name => "{name}") }
+// The paths of the old lowest categories that no row links, sorted.
+pub fn Files.dropped(self) -> List<Text> {
+  @old_leaves.filter(leaf => @rows.all(row => row.0 != leaf)).map(leaf => leaf.join(" > ")).sorted()
+}
 
 fn random_section(edit rng: random.Rng) -> List<Text> {
   List.filled_by(rng.below(4), _ => "S{rng.below(3)}")
@@ -58,7 +68,7 @@ fn reorganized(seed: u32) -> Files {
 
     for target in targets {
       new_paths.add(target)
-      rows.push((split(path), split(target)))
+      rows.push((names_in(path), names_in(target)))
     }
   }
 
@@ -67,8 +77,8 @@ fn reorganized(seed: u32) -> Files {
   rng.shuffle(edit shuffled)
   rng.shuffle(edit old_paths)
   Files {
-    old_leaves: old_paths.map(path => split(path)),
-    new_leaves: shuffled.map(path => split(path)),
+    old_leaves: old_paths.map(path => names_in(path)),
+    new_leaves: shuffled.map(path => names_in(path)),
     rows,
   }
 }
