@@ -1,19 +1,8 @@
 import ./model
 import ./samples { random_files, sample }
-import ./tree { Tree }
+import ./scope_checks { check_shows_just, shown_paths }
 
-fn leaves(tree: Tree, shown: [Bool]) -> List<Text> {
-  List
-    .filled_by(tree.size(), id => id)
-    .filter(id => shown[id] and tree.is_leaf(id))
-    .map(id => tree.path(id))
-}
-
-fn shown(plan: Plan, paths: [Text]) -> Text {
-  scope = find_scope(plan, paths)
-  sides = [leaves(plan.old_tree, scope.in_old), leaves(plan.new_tree, scope.in_new)]
-  sides.map(side => side.join("; ")).join(" | ")
-}
+fn shown(plan: Plan, only: [Text]) -> Text { shown_paths(plan, find_scope(plan, only)) }
 
 test "a path picks its category in each tree that has it" {
   plan = sample("A > a; A > b; B; c", "A > d; B > e; X > a; c", "a,a")
@@ -49,16 +38,6 @@ test "a path has to be a full one, in one tree" {
 test "what's shown is what the model shows" (seed: u32) {
   for files in random_files(seed) {
     (plan, only) = (files.plan(), files.random_paths(seed))
-    scope = find_scope(plan, only)
-    expected = model.shown(files, only)
-    for (tree, marks, paths) in [
-      (plan.old_tree, scope.in_old, expected.old_leaves),
-      (plan.new_tree, scope.in_new, expected.new_leaves),
-    ] {
-      for id in 1..tree.size() {
-        expect marks[id]
-          == paths.any(path => "{path.join(" > ")} >".starts_with("{tree.path(id)} >"))
-      }
-    }
+    check_shows_just(plan, find_scope(plan, only), model.shown(files, only))
   }
 }

@@ -1,19 +1,10 @@
 import ./department { find_scope }
 import ./model
 import ./samples { random_files, sample }
-import ./tree { Tree }
-
-fn paths(tree: Tree, shown: [Bool]) -> List<Text> {
-  List
-    .filled_by(tree.size(), id => id)
-    .filter(id => id != root and shown[id])
-    .map(id => tree.path(id))
-}
+import ./scope_checks { check_shows_just, shown_paths }
 
 fn shown(plan: Plan, only: [Text] = []) -> Text {
-  scope = keep_changed(plan, find_scope(plan, only))
-  sides = [paths(plan.old_tree, scope.in_old), paths(plan.new_tree, scope.in_new)]
-  sides.map(side => side.join("; ")).join(" | ")
+  shown_paths(plan, keep_changed(plan, find_scope(plan, only)), with_sections: true)
 }
 
 test "a link is changed if any name in its path is" {
@@ -54,15 +45,7 @@ test "what's shown is what the model shows" (seed: u32) {
     plan = files.plan()
     for only in [List<Text>(), files.random_paths(seed)] {
       scope = keep_changed(plan, find_scope(plan, only))
-      expected = model.shown(files, only, changed: true)
-      for (tree, marks, leaves) in [
-        (plan.old_tree, scope.in_old, expected.old_leaves),
-        (plan.new_tree, scope.in_new, expected.new_leaves),
-      ] {
-        for id in 1..tree.size() {
-          expect marks[id] == leaves.any(leaf => leaf.strip_prefix(tree.path_names(id)) is not none)
-        }
-      }
+      check_shows_just(plan, scope, model.shown(files, only, changed: true))
     }
   }
 }
