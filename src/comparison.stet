@@ -144,9 +144,3 @@ proof fn drawn_or_listed_once(plan: Plan, scope: Scope, left: View, rows: [Id], 
     if has_no_destination(plan, id) { (rows + listed).count(other => other == id) == 1 }
   }
 }
-
-pub fn Comparison.summary(self) -> Text {
-  count = @crossings.with_noun("crossing", "crossings")
-  if @crossings == @crossings_at_first { return count }
-  "{count}, down from {@crossings_at_first.with_commas()}"
-}

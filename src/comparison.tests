@@ -1,14 +1,16 @@
 import ./department { find_scope }
 import ./samples { sample }
+import ./wording { crossings_caption }
 
 fn of_whole(plan: Plan, steps: Steps) -> Comparison { compare(plan, Scope.whole(plan), steps) }
 
 test "each step can be left out" {
   plan = sample("A > a; A > b; c", "c; A > b; A > a", "a,a; b,b; c,c")
-  expect of_whole(plan, Steps {}).summary() == "0 crossings, down from 1"
-  expect of_whole(plan, Steps { collapse: false }).summary() == "0 crossings, down from 3"
-  expect of_whole(plan, Steps { untangle: false }).summary() == "1 crossing"
-  expect of_whole(plan, Steps { collapse: false, untangle: false }).summary() == "3 crossings"
+  expect crossings_caption(of_whole(plan, Steps {})) == "0 crossings, down from 1"
+  expect crossings_caption(of_whole(plan, Steps { collapse: false })) == "0 crossings, down from 3"
+  expect crossings_caption(of_whole(plan, Steps { untangle: false })) == "1 crossing"
+  expect crossings_caption(of_whole(plan, Steps { collapse: false, untangle: false }))
+    == "3 crossings"
 }
 
 test "a leaf with no destination opens every section above it, and no other" {
@@ -19,7 +21,7 @@ test "a leaf with no destination opens every section above it, and no other" {
 
 test "the summary gives the count that's left, and the one that it started from" {
   plan = sample("A > a; A > b; B > c; B > d", "Y > d; Y > b; X > c; X > a", "a,a; b,b; c,c; d,d")
-  expect of_whole(plan, Steps {}).summary() == "1 crossing, down from 5"
+  expect crossings_caption(of_whole(plan, Steps {})) == "1 crossing, down from 5"
 }
 
 fn rows(plan: Plan, only: [Text]) -> Text {
@@ -45,5 +47,6 @@ test "a section collapses only if it matches in the whole plan, and all of it is
 
 test "a department is untangled and counted by itself" {
   plan = sample("A > a; A > b; B > c; B > d", "Y > d; Y > b; X > c; X > a", "a,a; b,b; c,c; d,d")
-  expect compare(plan, find_scope(plan, ["A"]), Steps {}).summary() == "0 crossings, down from 1"
+  expect crossings_caption(compare(plan, find_scope(plan, ["A"]), Steps {}))
+    == "0 crossings, down from 1"
 }

@@ -2,7 +2,7 @@
 import ./changes { Change, Counterparts, is_renamed_section, what_happened }
 import ./plan { Link, Plan }
 import ./scope { Scope }
-import ./tree { Id, Tree, root }
+import ./tree { Id }
 
 pub data Entry { change: Change, text: Text }
 
@@ -98,45 +98,6 @@ pub fn entries(plan: Plan, scope: Scope, counterparts: Counterparts) -> List<Ent
   }
 
   listed
-}
-
-// `listed` is the number of categories in the list below the trees.
-pub fn old_caption(plan: Plan, scope: Scope, listed: Size) -> Text {
-  // However little is shown, the caption never hides a loss.
-  claim result.contains(", {losses(plan).with_commas()} with no destination")
-
-  dropped = count_shown(Scope.whole(plan).in_old, id => plan.is_dropped(id))
-  lost = ", {dropped.with_commas()} with no destination"
-  below = if listed == 0 { "" } else { " ({listed.with_commas()} listed below)" }
-  categories(plan.old_tree, scope, scope.in_old) + lost + below
-}
-
-spec fn losses(plan: Plan) -> Int {
-  range_list(0, plan.old_tree.size())
-    .count(id => plan.old_tree.is_leaf(id) and not plan.links.any(link => link.source == id))
-}
-
-pub fn new_caption(plan: Plan, scope: Scope) -> Text {
-  added = count_shown(scope.in_new, id => plan.is_added(id))
-  "{categories(plan.new_tree, scope, scope.in_new)}, {added.with_commas()} new"
-}
-
-fn categories(tree: Tree, scope: Scope, shown: [Bool]) -> Text {
-  total = tree.leaf_counts()[root].with_noun("category", "categories")
-  if not scope.is_filtered() { return total }
-  "{count_shown(shown, id => tree.is_leaf(id)).with_commas()} of {total}"
-}
-
-// How standard error's line ends for part of a plan. Its words are the same whatever the numbers.
-pub fn summary_ending(plan: Plan, scope: Scope) -> Text {
-  if not scope.is_filtered() { return "" }
-  "; showing {share(plan.old_tree, scope.in_old)} old categories "
-    + "and {share(plan.new_tree, scope.in_new)} new"
-}
-
-fn share(tree: Tree, shown: [Bool]) -> Text {
-  count = count_shown(shown, id => tree.is_leaf(id))
-  "{count.with_commas()} of {tree.leaf_counts()[root].with_commas()}"
 }
 
 fn count_shown(shown: [Bool], passes: fn(Id) -> Bool) -> Int {

@@ -7,12 +7,12 @@ import io
 import system
 import ./comparison { Steps, compare }
 import ./department { find_scope }
-import ./legend
 import ./links
 import ./outline { Mistake }
 import ./picture
 import ./plan { Plan }
 import ./redirects { keep_changed }
+import ./wording
 
 // Draws a store's old and new category trees face to face, with their links untangled.
 data Options {
@@ -71,7 +71,7 @@ fn run(options: Options) {
     fail Failure { exit_code: 3, message: "can't write the picture: {e}" }
   }
 
-  io.print_error(comparison.summary() + legend.summary_ending(plan, scope))
+  io.print_error(wording.summary(plan, comparison))
 }
 
 fn main() -> u8 {

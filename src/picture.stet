@@ -12,6 +12,7 @@ import ./plan { Plan }
 import ./scope { Scope }
 import ./tree { Id, Tree, root }
 import ./typeface { family, font_size, isolate, text_width }
+import ./wording { Captions }
 
 const margin = 32
 const headings_width = 860
@@ -57,15 +58,12 @@ pub fn draw(plan: Plan, comparison: Comparison) -> Text {
   gap = 300 + min(layout.height / 12, 600)
   entries = legend.entries(plan, scope, counterparts)
   captions = Captions(plan, comparison)
-  above = Listing("only", "Showing only", :plain, scope.paths)
+  above = Listing("only", wording.paths_heading, :plain, scope.paths)
   dropped = comparison.dropped_elsewhere.map(id => plan.old_tree.path_names(id))
-
-  // With --changed, even a picked category is listed, and that isn't elsewhere.
-  title = if scope.is_changed_only { "No destination" } else { "No destination elsewhere" }
-  below = Listing("elsewhere", title, :red, dropped)
+  below = Listing("elsewhere", wording.dropped_heading(scope), :red, dropped)
   header_width = max(headings_width, legend_width(entries))
   filtered_width = if scope.is_filtered() {
-    max(captions.width(), max(above.width(), below.width()))
+    max(captions_width(captions), max(above.width(), below.width()))
   } else {
     0
   }
@@ -118,20 +116,10 @@ pub fn draw(plan: Plan, comparison: Comparison) -> Text {
   svg.xml()
 }
 
-// The line under each of the three headings.
-type Captions { left: Text, middle: Text, right: Text }
-
-fn Captions.new(plan: Plan, comparison: Comparison) -> Captions {
-  Captions {
-    left: legend.old_caption(plan, comparison.scope, comparison.dropped_elsewhere.size),
-    middle: comparison.summary(),
-    right: legend.new_caption(plan, comparison.scope),
-  }
-}
-
 // The middle one is centered, so it needs the same room on both sides.
-fn Captions.width(self) -> Int {
-  text_width(@middle) + 2 * (margin + max(text_width(@left), text_width(@right)))
+fn captions_width(captions: Captions) -> Int {
+  text_width(captions.middle)
+    + 2 * (margin + max(text_width(captions.left), text_width(captions.right)))
 }
 
 fn draw_headings(captions: Captions, width: Int) -> Html {
@@ -152,7 +140,7 @@ fn draw_notice(scope: Scope) -> Html {
   if not scope.is_changed_only { return "" }
   """
     <g id="changed">
-    <text x="{margin}" y="{header_height + 20}" font-weight="bold" fill="{Color.plain.ink}">Changed links only</text>
+    <text x="{margin}" y="{header_height + 20}" font-weight="bold" fill="{Color.plain.ink}">{wording.changed_heading}</text>
     </g>
 
     """

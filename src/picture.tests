@@ -104,5 +104,5 @@ test "a department's long captions stay apart" {
     == ("4,000 of 4,000 categories, 2,000 with no destination", "0 crossings, down from 1,999,000")
   room = (svg.width() - text_width(middle)) / 2 - margin
   expect text_width(left) < room and text_width(right) < room
-  expect Captions { left, middle, right }.width() > headings_width
+  expect captions_width(Captions { left, middle, right }) > headings_width
 }

@@ -64,6 +64,15 @@ pub fn Plan.is_dropped(self, source: Id) -> Bool {
   @old_tree.is_leaf(source) and @targets[source].is_empty()
 }
 
+pub fn Plan.count_dropped(self) -> Int {
+  var count = 0
+  for id in 0..@old_tree.size() {
+    if @is_dropped(id) { count += 1 }
+  }
+
+  count
+}
+
 // Whether this new category is a leaf that nothing goes to.
 pub fn Plan.is_added(self, target: Id) -> Bool {
   @new_tree.is_leaf(target) and @sources[target].is_empty()
