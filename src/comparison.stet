@@ -1,10 +1,12 @@
 // Everything that the picture says about a plan. The spec's rules are claimed here.
+part proofs/comparison
+
 import ./crossings { crossing_pairs }
-import ./diagram { Diagram, dropped_leaves_have_rows, reordering_keeps_the_links }
-import ./plan { Plan }
+import ./diagram { Diagram, reordering_keeps_the_links }
+import ./plan { Plan, has_no_destination }
 import ./scope { Scope }
-import ./tree { Id }
-import ./twins { Twins, find_twins, no_twins }
+import ./tree { Id, root }
+import ./twins { Twins, find_twins, matches, no_twins }
 import ./untangle { untangle }
 import ./view { View, open_views_hide_nothing, shown_views_are_of }
 
@@ -15,8 +17,8 @@ pub type Comparison {
   pub readonly twins: Twins,
   pub readonly diagram: Diagram,
   pub readonly crossings: Int,
-  pub readonly crossings_at_first: Int,  // with the same sections collapsed, in the files' order
-  pub readonly dropped_elsewhere: List<Id>,
+  pub readonly crossings_at_first: Int,    // with the same sections collapsed, in the files' order
+  pub readonly unshown_dropped: List<Id>,  // for the list below the trees
 }
 
 pub fn compare(plan: Plan, scope: Scope, steps: Steps) -> Comparison {
@@ -48,12 +50,10 @@ pub fn compare(plan: Plan, scope: Scope, steps: Steps) -> Comparison {
   // No shown link is lost, doubled or sent to the wrong category, and no line is made up.
   claim result.diagram.is_of(plan) and result.diagram.carries(plan, scope)
 
-  // Each old leaf that no link starts from has a row, if it's shown.
+  // Each dropped leaf has a row, if it's shown.
   claim if result.diagram.left.rows() returns rows {
     every id in 0..plan.old_tree.size() {
-      if plan.old_tree.is_leaf(id) and not plan.links.any(link => link.source == id) {
-        if scope.in_old[id] { rows.has(id) }
-      }
+      if has_no_destination(plan, id) and scope.in_old[id] { rows.has(id) }
     }
   }
 
@@ -61,12 +61,12 @@ pub fn compare(plan: Plan, scope: Scope, steps: Steps) -> Comparison {
   claim if result.diagram.left.rows() returns rows {
     every id in 1..plan.old_tree.size() {
       if has_no_destination(plan, id) {
-        (rows + result.dropped_elsewhere).count(other => other == id) == 1
+        (rows + result.unshown_dropped).count(other => other == id) == 1
       }
     }
   }
 
-  claim every id in result.dropped_elsewhere { has_no_destination(plan, id) }
+  claim every id in result.unshown_dropped { has_no_destination(plan, id) }
 
   // Both counts are exact, and untangling adds no crossings.
   claim result.crossings == crossing_pairs(result.diagram.lines())
@@ -76,48 +76,24 @@ pub fn compare(plan: Plan, scope: Scope, steps: Steps) -> Comparison {
   twins = if steps.collapse { find_twins(plan, scope) } else { no_twins(plan) }
   start = Diagram(plan, scope, twins)
   diagram = if steps.untangle { untangle(start) } else { copy start }
-  proof shown_views_are_of(diagram.left, plan.old_tree, scope.in_old, twins.of_old)
+  unshown_dropped = find_unshown_dropped(plan, scope)
 
   // Turning branches hides no row, so each line still has both of its ends.
   proof reordering_keeps_the_links(plan, scope, start, diagram)
-  prove every id in 1..plan.old_tree.size() {
-    if plan.old_tree.is_leaf(id) and not plan.links.any(link => link.source == id) {
-      diagram.left.has_row(plan.old_tree, id) == scope.in_old[id]
-    }
-  } by {
-    dropped_leaves_have_rows(plan, scope, twins, diagram, id)
-  }
-
-  elsewhere = dropped_elsewhere(plan, scope)
-  prove if diagram.left.rows() returns rows {
-    every id in 1..plan.old_tree.size() {
-      if has_no_destination(plan, id) { (rows + elsewhere).count(other => other == id) == 1 }
-    }
-  } by {
-    if diagram.left.rows() returns rows {
-      drawn_or_listed_once(plan, scope, diagram.left, rows, elsewhere)
-    }
-  }
-
+  proof dropped_leaves_appear_once(plan, scope, twins, diagram, unshown_dropped)
   Comparison {
     crossings: diagram.crossings(),
     crossings_at_first: start.crossings(),
-    dropped_elsewhere: elsewhere,
+    unshown_dropped,
     scope,
     twins,
     diagram,
   }
 }
 
-spec fn has_no_destination(plan: Plan, id: Id) -> Bool {
-  id < plan.old_tree.size()
-    and plan.old_tree.is_leaf(id)
-    and not plan.links.any(link => link.source == id)
-}
-
-// Lists the old leaves with no destination that aren't shown. A file may list a section's leaves
-// apart, so their ids aren't in the tree's order.
-fn dropped_elsewhere(plan: Plan, scope: Scope) -> List<Id> {
+// Lists the dropped leaves that aren't shown. A file may list a section's leaves apart, so their
+// ids aren't in the tree's order.
+fn find_unshown_dropped(plan: Plan, scope: Scope) -> List<Id> {
   proved require scope.in_old.size == plan.old_tree.size()
   claim result.all_distinct(id => id)
   claim every id: Id {
@@ -132,15 +108,4 @@ fn dropped_elsewhere(plan: Plan, scope: Scope) -> List<Id> {
   }
 
   all_open.rows().filter(id => plan.is_dropped(id) and not scope.in_old[id])
-}
-
-proof fn drawn_or_listed_once(plan: Plan, scope: Scope, left: View, rows: [Id], listed: [Id]) {
-  require scope.is_of(plan), left.has_rows(plan.old_tree, rows), listed.all_distinct(id => id)
-  require every id in 1..plan.old_tree.size() {
-    if has_no_destination(plan, id) { rows.has(id) != listed.has(id) }
-  }
-
-  claim every id in 1..plan.old_tree.size() {
-    if has_no_destination(plan, id) { (rows + listed).count(other => other == id) == 1 }
-  }
 }

@@ -112,34 +112,3 @@ pub fn Diagram.crossings(self) -> Int {
 
   count_crossings(@lines())
 }
-
-// A leaf that no link starts from has a row of its own just if it's shown, however the trees are
-// collapsed and turned.
-pub proof fn dropped_leaves_have_rows(
-  plan: Plan,
-  scope: Scope,
-  twins: Twins,
-  diagram: Diagram,
-  id: Id,
-) {
-  require scope.is_of(plan), twins.is_sound(plan), diagram.shows(plan, scope, twins)
-  require root < id < plan.old_tree.size(), plan.old_tree.is_leaf(id)
-  require every link in plan.links { link.source != id }
-  claim diagram.left.has_row(plan.old_tree, id) == scope.in_old[id]
-
-  if scope.in_old[id] { unmatched_is_visible(plan, scope, twins, diagram.left, id) }
-}
-
-// The sections above an unmatched category are unmatched too, so none of them collapses.
-proof fn unmatched_is_visible(plan: Plan, scope: Scope, twins: Twins, left: View, id: Id) {
-  require scope.is_of(plan), twins.is_sound(plan)
-  require left.shows(plan.old_tree, scope.in_old, twins.of_old)
-  require id < plan.old_tree.size(), scope.in_old[id]
-  require every target: Id { not matches(plan, id, target) }
-  claim left.is_visible(plan.old_tree, id)
-  decreases id
-
-  if id != root {
-    unmatched_is_visible(plan, scope, twins, left, plan.old_tree.parents[id])
-  }
-}

@@ -59,7 +59,7 @@ pub fn draw(plan: Plan, comparison: Comparison) -> Text {
   entries = legend.entries(plan, scope, counterparts)
   captions = Captions(plan, comparison)
   above = Listing("only", wording.paths_heading, :plain, scope.paths)
-  dropped = comparison.dropped_elsewhere.map(id => plan.old_tree.path_names(id))
+  dropped = comparison.unshown_dropped.map(id => plan.old_tree.path_names(id))
   below = Listing("elsewhere", wording.dropped_heading(scope), :red, dropped)
   header_width = max(headings_width, legend_width(entries))
   filtered_width = if scope.is_filtered() {

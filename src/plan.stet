@@ -59,8 +59,18 @@ pub fn Plan.add(edit self, link: Link) {
   @sources[link.target].push(link.source)
 }
 
-// Whether this old category is a leaf with no destination.
+// An old leaf that no link starts from has no destination, and is called dropped. This is the
+// claims' definition. It goes by `links`, and has to stay apart from `Plan.is_dropped`, which it
+// checks.
+pub spec fn has_no_destination(plan: Plan, id: Int) -> Bool {
+  0 <= id < plan.old_tree.size()
+    and plan.old_tree.is_leaf(id)
+    and not plan.links.any(link => link.source == id)
+}
+
 pub fn Plan.is_dropped(self, source: Id) -> Bool {
+  claim result == has_no_destination(self, source)
+
   @old_tree.is_leaf(source) and @targets[source].is_empty()
 }
 

@@ -1,7 +1,6 @@
-// The words of the captions, of the headings above and below the trees, and of standard error's
-// line.
+// Words the captions, the headings above and below the trees, and standard error's line.
 import ./comparison { Comparison }
-import ./plan { Plan }
+import ./plan { Plan, has_no_destination }
 import ./scope { Scope }
 import ./tree { Tree, root }
 
@@ -27,7 +26,7 @@ pub data Captions { left: Text, middle: Text, right: Text }
 
 pub fn Captions.new(plan: Plan, comparison: Comparison) -> Captions {
   Captions {
-    left: old_caption(plan, comparison.scope, comparison.dropped_elsewhere.size),
+    left: old_caption(plan, comparison.scope, comparison.unshown_dropped.size),
     middle: crossings_caption(comparison),
     right: new_caption(plan, comparison.scope),
   }
@@ -41,17 +40,16 @@ pub fn crossings_caption(comparison: Comparison) -> Text {
 
 // `listed` is the number of categories in the list below the trees.
 fn old_caption(plan: Plan, scope: Scope, listed: Size) -> Text {
-  // However little is shown, the caption never hides a loss.
-  claim result.contains(", {losses(plan).with_commas()} with no destination")
+  // However little is shown, the caption counts every dropped category.
+  claim result.contains(", {dropped_count(plan).with_commas()} with no destination")
 
   dropped = ", {plan.count_dropped().with_commas()} with no destination"
   below = if listed == 0 { "" } else { " ({listed.with_commas()} listed below)" }
   categories(scope, Share(plan.old_tree, scope.in_old)) + dropped + below
 }
 
-spec fn losses(plan: Plan) -> Int {
-  range_list(0, plan.old_tree.size())
-    .count(id => plan.old_tree.is_leaf(id) and not plan.links.any(link => link.source == id))
+spec fn dropped_count(plan: Plan) -> Int {
+  range_list(0, plan.old_tree.size()).count(id => has_no_destination(plan, id))
 }
 
 fn new_caption(plan: Plan, scope: Scope) -> Text {

@@ -7,7 +7,7 @@ test "the captions count the leaves, and those with no link" {
   expect new_caption(plan, Scope.whole(plan)) == "1 category, 0 new"
 }
 
-test "a department's captions count what's shown, out of all, and every loss" {
+test "a department's captions count what's shown, out of all, and all that's dropped" {
   plan = sample("A > a; A > b; c", "a", "a,a")
   expect old_caption(plan, find_scope(plan, ["A"]), 1)
     == "2 of 3 categories, 2 with no destination (1 listed below)"

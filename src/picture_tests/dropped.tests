@@ -46,16 +46,16 @@ test "each leaf with no destination is in the tree, or else in red below it" (
   }
 }
 
-test "whatever the options, the caption counts every loss, and says how many are listed" (
+test "whatever the options, the caption counts all that's dropped, and says how many are listed" (
   seed: u32,
   steps: Steps,
 ) {
   for (files, only, changed) in random_cases(seed) {
     svg = drawn(files.plan(), steps, only, changed)
-    lost = files.dropped().size
-    below = lost - dropped_paths(svg.labels(:old_tree)).size
+    dropped = files.dropped().size
+    below = dropped - dropped_paths(svg.labels(:old_tree)).size
     ending = if below == 0 { "" } else { " ({below} listed below)" }
-    expect svg.captions()[0].ends_with(", {lost} with no destination{ending}")
+    expect svg.captions()[0].ends_with(", {dropped} with no destination{ending}")
   }
 }
 
