@@ -1,4 +1,5 @@
 // The picture's colors. Those of the changes are chosen to differ for color-blind readers too.
+import markup
 import ./changes { Change }
 
 // `ink` is for lines and text, and `tint` is the fill behind that text.
@@ -20,4 +21,15 @@ pub table color_of(change: Change) -> Color {
   :move                      => :orange
   :split or :split_and_merge => :green
   :merge                     => :purple
+}
+
+// Draws a path in the colors of a change.
+pub fn stroke(path: Str, change: Change, thickness: Int) -> Html {
+  solid: Html = """
+    <path d="{path}" fill="none" stroke="{color_of(change).ink}" stroke-width="{thickness}"/>
+    """
+  if change != :split_and_merge { return solid }
+  """
+    {solid}<path d="{path}" fill="none" stroke="{color_of(:merge).ink}" stroke-width="{thickness}" stroke-dasharray="8"/>
+    """
 }

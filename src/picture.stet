@@ -1,26 +1,23 @@
 // Draws a comparison as SVG.
 import markup
-import ./changes { Change, Counterparts }
+import ./changes { Counterparts }
 import ./comparison { Comparison }
 import ./crossings { crossing_pairs }
 import ./curves { Curve, are_curves_of, crossing_curves, curves_cross_as_lines_do, find_curves }
+import ./header { Header, header_height, margin }
 import ./layout { Label, Layout, Wing, note_gap, padding }
 import ./legend
 import ./listing { Listing }
-import ./palette { Color, color_of }
+import ./palette { Color, color_of, stroke }
 import ./plan { Plan }
 import ./scope { Scope }
 import ./tree { Id, Tree, root }
-import ./typeface { family, font_size, isolate, text_width }
+import ./typeface { family, font_size, isolate }
 import ./wording { Captions }
 
-const margin = 32
-const headings_width = 860
-const header_height = 116
 const notice_height = 28
-const swatch = 26  // the length of a legend's sample line
-const inset = 8    // between the labels and the ends of the lines
-const corner = 7   // the radius of a branch's bend
+const inset = 8   // between the labels and the ends of the lines
+const corner = 7  // the radius of a branch's bend
 
 // One tree, placed on the page. `direction` is 1 if it grows to the right, and -1 if to the left.
 type Half {
@@ -56,19 +53,17 @@ pub fn draw(plan: Plan, comparison: Comparison) -> Text {
 
   // A taller picture gets a wider gap, so that its lines are less steep.
   gap = 300 + min(layout.height / 12, 600)
-  entries = legend.entries(plan, scope, counterparts)
-  captions = Captions(plan, comparison)
+  header = Header {
+    captions: Captions(plan, comparison),
+    entries: legend.entries(plan, scope, counterparts),
+    is_filtered: scope.is_filtered(),
+  }
+
   above = Listing("only", wording.paths_heading, :plain, scope.paths)
   dropped = comparison.unshown_dropped.map(id => plan.old_tree.path_names(id))
   below = Listing("elsewhere", wording.dropped_heading(scope), :red, dropped)
-  header_width = max(headings_width, legend_width(entries))
-  filtered_width = if scope.is_filtered() {
-    max(captions_width(captions), max(above.width(), below.width()))
-  } else {
-    0
-  }
-
-  width = max(layout.left.width + gap + layout.right.width, max(header_width, filtered_width))
+  listings_width = max(above.width(), below.width())
+  width = max(layout.left.width + gap + layout.right.width, max(header.width(), listings_width))
     + 2 * margin
   paths_top = header_height + if scope.is_changed_only { notice_height } else { 0 }
   top = paths_top + above.height()
@@ -99,10 +94,7 @@ pub fn draw(plan: Plan, comparison: Comparison) -> Text {
   svg: Html = """
     <svg xmlns="http://www.w3.org/2000/svg" width="{width}" height="{height}" viewBox="0 0 {width} {height}" font-family="{family}" font-size="{font_size}">
     <rect width="{width}" height="{height}" fill="#ffffff"/>
-    {draw_headings(captions, width)}
-    <g id="legend">
-    {draw_legend(entries, width)}</g>
-    {draw_notice(scope)}{above.draw(margin, paths_top)}<g transform="translate(0 {top})">
+    {header.draw(width)}{draw_notice(scope)}{above.draw(margin, paths_top)}<g transform="translate(0 {top})">
     <g id="old">
     {left.draw()}</g>
     <g id="new">
@@ -116,25 +108,6 @@ pub fn draw(plan: Plan, comparison: Comparison) -> Text {
   svg.xml()
 }
 
-// The middle one is centered, so it needs the same room on both sides.
-fn captions_width(captions: Captions) -> Int {
-  text_width(captions.middle)
-    + 2 * (margin + max(text_width(captions.left), text_width(captions.right)))
-}
-
-fn draw_headings(captions: Captions, width: Int) -> Html {
-  left = heading(margin, "start", "Old tree", captions.left)
-  middle = heading(width / 2, "middle", "Where everything goes", captions.middle)
-  right = heading(width - margin, "end", "New tree", captions.right)
-  "{left}\n{middle}\n{right}"
-}
-
-fn heading(x: Int, anchor: Str, title: Str, caption: Str) -> Html {
-  """
-    <text x="{x}" y="42" text-anchor="{anchor}" font-size="19" font-weight="bold" fill="{Color.plain.ink}">{title}</text><text x="{x}" y="62" text-anchor="{anchor}" fill="{Color.quiet.ink}">{caption}</text>
-    """
-}
-
 // This goes just under the legend.
 fn draw_notice(scope: Scope) -> Html {
   if not scope.is_changed_only { return "" }
@@ -144,28 +117,6 @@ fn draw_notice(scope: Scope) -> Html {
     </g>
 
     """
-}
-
-fn entry_width(entry: legend.Entry) -> Int { swatch + text_width(entry.text) + 4 * inset }
-
-fn legend_width(entries: [legend.Entry]) -> Int { entries.sum(entry => entry_width(entry)) }
-
-fn draw_legend(entries: [legend.Entry], width: Int) -> List<Html> {
-  band: Html = """
-    <rect x="{margin}" y="78" width="{width - 2 * margin}" height="32" rx="6" fill="{Color.quiet.tint}"/>
-
-    """
-  var parts: List<Html> = [band], x = (width - legend_width(entries) + 3 * inset) / 2
-  for entry in entries {
-    sample = stroke("M {x} 94 h {swatch}", entry.change, 3)
-    parts.push("""
-      {sample}<text x="{x + swatch + inset}" y="98" fill="{Color.plain.ink}">{entry.text}</text>
-
-      """)
-    x += entry_width(entry)
-  }
-
-  parts
 }
 
 // The proofs end here, where the curves become text.
@@ -197,16 +148,6 @@ fn draw_link(left: Half, right: Half, curve: Curve) -> Html {
   """
     <g><title>{title}</title>{stroke(path, change, thickness)}<circle cx="{x1}" cy="{y1}" r="{dot}" fill="{ink}"/><circle cx="{x2}" cy="{y2}" r="{dot}" fill="{ink}"/></g>
 
-    """
-}
-
-fn stroke(path: Str, change: Change, thickness: Int) -> Html {
-  solid: Html = """
-    <path d="{path}" fill="none" stroke="{color_of(change).ink}" stroke-width="{thickness}"/>
-    """
-  if change != :split_and_merge { return solid }
-  """
-    {solid}<path d="{path}" fill="none" stroke="{color_of(:merge).ink}" stroke-width="{thickness}" stroke-dasharray="8"/>
     """
 }
 

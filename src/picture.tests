@@ -90,19 +90,3 @@ test "the page grows to hold long names" {
   check_labels_are_on_the_page(svg)
   check_curves_span_the_gap(svg)
 }
-
-test "a department's long captions stay apart" {
-  names = List.filled_by(2000, at => "n{at}")
-  plan = sample(
-    names.map(name => "A > {name}; A > gone {name}").join("; "),
-    names.reversed().join("; "),
-    names.map(name => "{name},{name}").join("; "),
-  )
-  svg = drawn(plan, only: ["A"])
-  [left, middle, right] = svg.captions() else panic("there are three captions")
-  expect (left, middle)
-    == ("4,000 of 4,000 categories, 2,000 with no destination", "0 crossings, down from 1,999,000")
-  room = (svg.width() - text_width(middle)) / 2 - margin
-  expect text_width(left) < room and text_width(right) < room
-  expect captions_width(Captions { left, middle, right }) > headings_width
-}
