@@ -1,21 +1,17 @@
-// Draws a comparison as SVG.
+// Draws a comparison as SVG: the two trees and their links here, and the rest in page.stet.
 import markup
 import ./changes { Counterparts }
 import ./comparison { Comparison }
 import ./crossings { crossing_pairs }
 import ./curves { Curve, are_curves_of, crossing_curves, curves_cross_as_lines_do, find_curves }
-import ./header { Header, header_height, margin }
+import ./header { margin }
 import ./layout { Label, Layout, Wing, note_gap, padding }
-import ./legend
-import ./listing { Listing }
+import ./page { Page }
 import ./palette { Color, color_of, stroke }
-import ./plan { Plan }
-import ./scope { Scope }
+import ./plan { Link, Plan }
 import ./tree { Id, Tree, root }
-import ./typeface { family, font_size, isolate }
-import ./wording { Captions }
+import ./typeface { isolate }
 
-const notice_height = 28
 const inset = 8   // between the labels and the ends of the lines
 const corner = 7  // the radius of a branch's bend
 
@@ -46,28 +42,19 @@ pub fn draw(plan: Plan, comparison: Comparison) -> Text {
     comparison.crossings == crossing_pairs(lines)
   }
 
-  scope = comparison.scope
-  layout = Layout(plan, scope, comparison.diagram)
+  layout = Layout(plan, comparison.scope, comparison.diagram)
   counterparts = Counterparts(plan)
-  renamed = counterparts.renamed_sections(plan)
+  page = Page(plan, comparison, layout, counterparts)
+  (left, right) = place_halves(plan, layout, counterparts.renamed_sections(plan), page.width)
+  curves = find_curves(plan, proof_only(comparison.scope), comparison.diagram, layout, counterparts)
+  proof curves_cross_as_lines_do(plan, comparison.diagram, layout, curves)
+  links =
+    draw_links(left, right, curves, proof_only(plan), proof_only(comparison), proof_only(layout))
+  page.draw(left.draw(), right.draw(), links).xml()
+}
 
-  // A taller picture gets a wider gap, so that its lines are less steep.
-  gap = 300 + min(layout.height / 12, 600)
-  header = Header {
-    captions: Captions(plan, comparison),
-    entries: legend.entries(plan, scope, counterparts),
-    is_filtered: scope.is_filtered(),
-  }
-
-  above = Listing("only", wording.paths_heading, :plain, scope.paths)
-  dropped = comparison.unshown_dropped.map(id => plan.old_tree.path_names(id))
-  below = Listing("elsewhere", wording.dropped_heading(scope), :red, dropped)
-  listings_width = max(above.width(), below.width())
-  width = max(layout.left.width + gap + layout.right.width, max(header.width(), listings_width))
-    + 2 * margin
-  paths_top = header_height + if scope.is_changed_only { notice_height } else { 0 }
-  top = paths_top + above.height()
-  height = top + layout.height + below.height() + margin / 2
+// The trees face each other from the two margins.
+fn place_halves(plan: Plan, layout: Layout, renamed: [Link], page_width: Int) -> (Half, Half) {
   left = Half {
     tree: plan.old_tree,
     wing: layout.left,
@@ -80,43 +67,13 @@ pub fn draw(plan: Plan, comparison: Comparison) -> Text {
   right = Half {
     tree: plan.new_tree,
     wing: layout.right,
-    origin: width - margin,
+    origin: page_width - margin,
     direction: -1,
     renamed: Set.of(renamed.map(pair => pair.target)),
     unlinked: :plain,
   }
 
-  curves = find_curves(plan, proof_only(scope), comparison.diagram, layout, counterparts)
-  proof curves_cross_as_lines_do(plan, comparison.diagram, layout, curves)
-  links =
-    draw_links(left, right, curves, proof_only(plan), proof_only(comparison), proof_only(layout))
-
-  svg: Html = """
-    <svg xmlns="http://www.w3.org/2000/svg" width="{width}" height="{height}" viewBox="0 0 {width} {height}" font-family="{family}" font-size="{font_size}">
-    <rect width="{width}" height="{height}" fill="#ffffff"/>
-    {header.draw(width)}{draw_notice(scope)}{above.draw(margin, paths_top)}<g transform="translate(0 {top})">
-    <g id="old">
-    {left.draw()}</g>
-    <g id="new">
-    {right.draw()}</g>
-    <g id="links">
-    {links}</g>
-    </g>
-    {below.draw(margin, top + layout.height)}</svg>
-
-    """
-  svg.xml()
-}
-
-// This goes just under the legend.
-fn draw_notice(scope: Scope) -> Html {
-  if not scope.is_changed_only { return "" }
-  """
-    <g id="changed">
-    <text x="{margin}" y="{header_height + 20}" font-weight="bold" fill="{Color.plain.ink}">{wording.changed_heading}</text>
-    </g>
-
-    """
+  (left, right)
 }
 
 // The proofs end here, where the curves become text.

@@ -7,7 +7,7 @@ import ../typeface { font_size, text_width }
 import ./drawing { drawn, random_cases }
 
 // From the top down come the legend, the notice, the paths, the trees, the list and the page's end.
-fn check_listings_have_room(svg: Svg) {
+fn check_bands_have_room(svg: Svg) {
   top = svg.trees_top()
   boxes = svg.all_labels().map(label => label.box).sorted_by(box => box.top)
   var spans: List<(Int, Int)> = [(0, svg.legend().box.bottom)]
@@ -53,15 +53,15 @@ test "the picture says so when it has just the changed links, even if that's all
 
 test "the paths and the list are on the page, and off all else" (seed: u32, steps: Steps) {
   for (files, only, changed) in random_cases(seed) {
-    check_listings_have_room(drawn(files.plan(), steps, only, changed))
+    check_bands_have_room(drawn(files.plan(), steps, only, changed))
   }
 }
 
 test "the page grows to hold a long path, above or below" {
   long = "W".repeat(300)
   plan = sample("{long} > {long}; a", "a", "a,a")
-  check_listings_have_room(drawn(plan, only: ["a"]))
-  check_listings_have_room(drawn(plan, changed: true))
+  check_bands_have_room(drawn(plan, only: ["a"]))
+  check_bands_have_room(drawn(plan, changed: true))
   whole = sample("{long} > a", "{long} > a", "a,a")
-  check_listings_have_room(drawn(whole, only: [long, "{long} > a"]))
+  check_bands_have_room(drawn(whole, only: [long, "{long} > a"]))
 }
