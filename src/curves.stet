@@ -1,16 +1,16 @@
 // The lines as the reader sees them: each with its color's meaning, and the heights of its ends.
 import ./changes { Change, Counterparts, what_happened }
+import ./comparison { Comparison }
 import ./crossings { Line, crossing_pairs }
 import ./diagram { Diagram }
 import ./layout { Layout, Wing }
 import ./plan { Link, Plan }
-import ./scope { Scope }
 import ./tree { Id }
 
 pub data Curve { link: Link, change: Change, heights: Line }
 
 // Each of the diagram's lines has one curve, which says what happened and runs between its labels.
-pub spec fn are_curves_of(plan: Plan, diagram: Diagram, layout: Layout, curves: [Curve]) -> Bool {
+spec fn are_curves_of(plan: Plan, diagram: Diagram, layout: Layout, curves: [Curve]) -> Bool {
   opaque
 
   is_permutation(curves.map(curve => curve.link), diagram.links) and every curve in curves {
@@ -24,21 +24,27 @@ spec fn is_at(wing: Wing, id: Id, y: Int) -> Bool {
   wing.labels.get(id) is some(label) and label.y == y
 }
 
-pub spec fn crossing_curves(curves: [Curve]) -> Int {
+spec fn crossing_curves(curves: [Curve]) -> Int {
   crossing_pairs(curves.map(curve => curve.heights))
 }
 
 // Lists the curves in the order that they're painted, with the unchanged ones underneath.
 pub fn find_curves(
   plan: Plan,
-  scope: ProofOnly<Scope>,
-  diagram: Diagram,
+  comparison: Comparison,
   layout: Layout,
   counterparts: Counterparts,
 ) -> List<Curve> {
-  proved require diagram.carries(plan, scope) and counterparts.are_of(plan)
-  claim are_curves_of(plan, diagram, layout, result)
+  proved require comparison.diagram.carries(plan, comparison.scope) and counterparts.are_of(plan)
+  proved require stacks_rows_of(layout, comparison.diagram)
+  proved require comparison.diagram.lines() returns _
+  proved require comparison.crossings == crossing_pairs(comparison.diagram.lines())
+  claim are_curves_of(plan, comparison.diagram, layout, result)
 
+  // The reported count is that of the curves that cross.
+  claim crossing_curves(result) == comparison.crossings
+
+  diagram = comparison.diagram
   curves = diagram.links.map(link => Curve {
     link,
     change: counterparts.change(plan, link),
@@ -49,19 +55,20 @@ pub fn find_curves(
   })
 
   prove curves.map(curve => curve.link) == diagram.links
-  curves.sorted_by(curve => curve.change != :unchanged)
+  in_order = curves.sorted_by(curve => curve.change != :unchanged)
+  proof curves_cross_as_lines_do(plan, diagram, layout, in_order)
+  in_order
+}
+
+spec fn stacks_rows_of(layout: Layout, diagram: Diagram) -> Bool {
+  (if diagram.left.rows() returns rows { layout.left.stacks(rows, layout.height) })
+    and if diagram.right.rows() returns rows { layout.right.stacks(rows, layout.height) }
 }
 
 // The rows are in order and apart, so curves cross just where the row numbers say that lines do.
-pub proof fn curves_cross_as_lines_do(
-  plan: Plan,
-  diagram: Diagram,
-  layout: Layout,
-  curves: [Curve],
-) {
+proof fn curves_cross_as_lines_do(plan: Plan, diagram: Diagram, layout: Layout, curves: [Curve]) {
   require are_curves_of(plan, diagram, layout, curves)
-  require if diagram.left.rows() returns rows { layout.left.stacks(rows, layout.height) }
-  require if diagram.right.rows() returns rows { layout.right.stacks(rows, layout.height) }
+  require stacks_rows_of(layout, diagram)
   claim if diagram.lines() returns lines { crossing_curves(curves) == crossing_pairs(lines) }
 
   if diagram.lines() returns lines {

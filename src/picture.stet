@@ -3,7 +3,7 @@ import markup
 import ./changes { Counterparts }
 import ./comparison { Comparison }
 import ./crossings { crossing_pairs }
-import ./curves { Curve, are_curves_of, crossing_curves, curves_cross_as_lines_do, find_curves }
+import ./curves { Curve, find_curves }
 import ./header { margin }
 import ./layout { Label, Layout, Wing, note_gap, padding }
 import ./page { Page }
@@ -46,10 +46,10 @@ pub fn draw(plan: Plan, comparison: Comparison) -> Text {
   counterparts = Counterparts(plan)
   page = Page(plan, comparison, layout, counterparts)
   (left, right) = place_halves(plan, layout, counterparts.renamed_sections(plan), page.width)
-  curves = find_curves(plan, proof_only(comparison.scope), comparison.diagram, layout, counterparts)
-  proof curves_cross_as_lines_do(plan, comparison.diagram, layout, curves)
-  links =
-    draw_links(left, right, curves, proof_only(plan), proof_only(comparison), proof_only(layout))
+
+  // The proofs end here, where the curves become text.
+  curves = find_curves(plan, comparison, layout, counterparts)
+  links = curves.map(curve => draw_link(left, right, curve))
   page.draw(left.draw(), right.draw(), links).xml()
 }
 
@@ -74,21 +74,6 @@ fn place_halves(plan: Plan, layout: Layout, renamed: [Link], page_width: Int) ->
   }
 
   (left, right)
-}
-
-// The proofs end here, where the curves become text.
-fn draw_links(
-  left: Half,
-  right: Half,
-  curves: [Curve],
-  plan: ProofOnly<Plan>,
-  comparison: ProofOnly<Comparison>,
-  layout: ProofOnly<Layout>,
-) -> List<Html> {
-  proved require are_curves_of(plan, comparison.diagram, layout, curves)
-  proved require crossing_curves(curves) == comparison.crossings
-
-  curves.map(curve => draw_link(left, right, curve))
 }
 
 // All the curves have the same x at each step, so two of them cross once if their ends are in
