@@ -1,6 +1,6 @@
 // Finds the part of a plan that the paths of --only ask for.
 import ./changes { Counterparts, is_same_section }
-import ./outline
+import ./path { parse_path }
 import ./plan { Plan }
 import ./scope { Scope }
 import ./tree { Id }
@@ -10,7 +10,7 @@ pub data WrongPath { given: Text, reason: Text }
 
 // Returns the names in a path that at least one of the trees has.
 fn read_path(plan: Plan, given: Str) -> List<Text> {
-  names = outline.parse_path(given) catch e { fail WrongPath { given, reason: e.message } }
+  names = parse_path(given) catch e { fail WrongPath { given, reason: e.message } }
   if plan.old_tree.at_path(names) is none and plan.new_tree.at_path(names) is none {
     fail WrongPath { given, reason: "neither tree has a category with that full path" }
   }

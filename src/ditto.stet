@@ -1,6 +1,6 @@
 // Finds a ditto mark in CSV, where it would open a quoted cell and swallow the rows after it.
 import unicode
-import ./outline { is_stray_break }
+import ./breaks { is_line_break }
 
 // Returns the position of the first quote that stands alone and opens a cell with a line break.
 pub fn find_ditto_mark(text: Str) -> Size? {
@@ -25,5 +25,3 @@ fn follows_lone_quote(cell: Str) -> Bool {
   (spacing, rest) = unicode.split_prefix_where(cell, c => c.is_space())
   rest.starts_with(",") or spacing.char_list().any(is_line_break)
 }
-
-fn is_line_break(c: Char) -> Bool { c == '\n' or is_stray_break(c) }

@@ -2,7 +2,8 @@
 import csv
 import ./ditto { find_ditto_mark }
 import ./invisible { look_alike, look_alikes_become_equal, without_invisible }
-import ./outline { Mistake, split_path }
+import ./mistake { Mistake }
+import ./path { split_path }
 import ./plan { Link, Plan }
 import ./tree { Id, Tree }
 
@@ -21,7 +22,7 @@ fn Directory.new(label: Str, tree: Tree) -> Directory {
 // A cell holds a leaf's full path, or its name if no other leaf has that. A blank one gives none.
 fn Directory.leaf(self, cell: Str, line: Size) -> Id? {
   if cell.char_list().all(c => c.is_space()) { return none }
-  names = split_path(cell, line)
+  names = split_path(cell) catch problem { fail problem.on(line) }
   found = @tree.at_path(names)
   if found is some(id) and @tree.is_leaf(id) { return id }
 

@@ -1,3 +1,4 @@
+import ./outline
 import ./tree { root }
 
 const old_text = """

@@ -8,7 +8,8 @@ import system
 import ./comparison { Steps, compare }
 import ./department { find_scope }
 import ./links
-import ./outline { Mistake }
+import ./mistake { Mistake }
+import ./outline
 import ./picture
 import ./plan { Plan }
 import ./redirects { keep_changed }

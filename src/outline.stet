@@ -4,68 +4,12 @@ part proofs/outline
 
 import unicode
 import ./invisible { look_alike, look_alikes_become_equal, without_invisible }
+import ./mistake { Mistake }
+import ./path { check_spacing, split_path }
 import ./tree { Id, Tree, root }
-
-// What's wrong with a line of an input file.
-pub data Mistake { line: Size, message: Text }
 
 // A line that later ones may be indented under.
 type OpenLine { indent: Text, id: Id }
-
-// Splits a path at each ">" that stands alone. Spacing and the way that an accent is encoded can't
-// be seen, so they don't make two names differ.
-pub fn split_path(path: Str, line: Size) -> List<Text> {
-  words = unicode.words(path)
-  if words.any(word => word.char_list().any(is_unprintable)) {
-    fail Mistake { line, message: "a name has a control character" }
-  }
-
-  names = words.split_where(word => word == ">").map(name => unicode.nfc(name.join(" ")))
-  if names.any(name => name.is_empty()) {
-    fail Mistake { line, message: "a name is missing beside a \">\"" }
-  }
-
-  names
-}
-
-// An SVG file can't hold most of these, even escaped.
-fn is_unprintable(c: Char) -> Bool {
-  unicode.category(c) is :control or c is '\u{fffe}' | '\u{ffff}'
-}
-
-// Some programs end a line at these. Read as spacing, one would join two categories or indent one.
-pub fn is_stray_break(c: Char) -> Bool {
-  c is '\u{b}' | '\u{c}' | '\r' | '\u{85}' | '\u{2028}' | '\u{2029}'
-}
-
-// A spreadsheet's columns are pasted with tabs between them. Read as spacing, one would join two
-// names, unless it's beside a lone ">".
-fn has_tab_in_name(path: Str) -> Bool {
-  var is_in_name = false
-  for column in path.split('\t') {
-    words = unicode.words(column)
-    if words.is_empty() { continue }
-    if is_in_name and words.first() != ">" { return true }
-    is_in_name = words.last() != ">"
-  }
-
-  false
-}
-
-// Refuses a line whose spacing would hide where a name or a category ends.
-fn check_spacing(content: Str, line: Size) {
-  (written, _) = unicode.split_suffix_where(content, c => c.is_space())
-  if written.char_list().any(is_stray_break) {
-    fail Mistake { line, message: "there's a line break that isn't LF or CR LF" }
-  }
-
-  if has_tab_in_name(written) {
-    fail Mistake {
-      line,
-      message: `a name has a tab in it, so write " > " between names, or a space between words`,
-    }
-  }
-}
 
 // A spreadsheet saves a line in quotes if it has a comma or a quote, and doubles the quotes inside.
 fn check_quotes(content: Str, line: Size) {
@@ -138,9 +82,10 @@ fn read_tree(text: Str) -> Tree {
     (indent, path) = unicode.split_prefix_where(content, c => c.is_space())
     if path.is_empty() { continue }
     check_quotes(content, line)
-    check_spacing(content, line)
+    check_spacing(content) catch problem { fail problem.on(line) }
     parent = close_lines(edit open, indent, line)
-    id = add_line(edit tree, parent, split_path(path, line), line)
+    names = split_path(path) catch problem { fail problem.on(line) }
+    id = add_line(edit tree, parent, names, line)
     if listed_on.put(id, line) is some(first) {
       fail Mistake { line, message: "\"{tree.path(id)}\" is already on line {first}" }
     }
@@ -153,19 +98,6 @@ fn read_tree(text: Str) -> Tree {
 }
 
 pub fn parse(text: Str) -> Tree { read_tree(without_invisible(text)) }
-
-// Reads one path by itself, as it would be read on a line of a tree.
-pub fn parse_path(text: Str) -> List<Text> {
-  visible = without_invisible(text)
-  (path, _) = unicode.split_suffix_where(visible, c => c.is_space())
-  if path.is_empty() { fail Mistake { line: 1, message: "it's blank" } }
-  if path.has('\n') {
-    fail Mistake { line: 1, message: "it has a line break in it" }
-  }
-
-  check_spacing(path, 1)
-  split_path(path, 1)
-}
 
 pub proof fn invisible_characters_change_no_tree(a: Str, b: Str) {
   require look_alike(a, b)

@@ -1,4 +1,5 @@
 import csv
+import ./path { parse_path }
 
 fn paths(text: Str) -> List<Text> {
   tree = parse(text)
@@ -132,23 +133,7 @@ test "a tab is refused just if it's between two words of a name" (gaps: [Gap; 6]
   }
 }
 
-fn path_or_mistake(text: Str) -> Text {
-  parse_path(text).join("|") catch e { e.message }
-}
-
-test "a path by itself is read without what can't be seen" {
-  expect path_or_mistake(" Cafe\u{301}\u{200b}  Bar\t>\tAges >5\r\n") == "Caf\u{e9} Bar|Ages >5"
-}
-
-test "a path by itself is refused if it's blank or malformed" {
-  expect path_or_mistake(each("", " \t\n", "\u{feff} ")) == "it's blank"
-  expect path_or_mistake(each("A >", "> A", "A > > B")) == `a name is missing beside a ">"`
-  expect path_or_mistake("A\tB").starts_with("a name has a tab")
-  expect path_or_mistake("A\u{1b}") == "a name has a control character"
-  expect path_or_mistake(each("A\nB", "A >\nB", "\nA", "A\rB", "A\u{2028}B")).contains("line break")
-}
-
-test "a path by itself is read as a tree of that one line is" (pieces: [u8; 6]) {
+test "apart from quotes, a path by itself is read as a tree of that one line is" (pieces: [u8; 6]) {
   choices = ["A", "b", ">", " > ", " ", "\t", "\r", "\u{c}", "\u{200b}", "\u{301}", "\u{1b}"]
   line = pieces.map(piece => choices[Int(piece) % choices.size]).join("")
   names = parse_path(line) catch _ {
