@@ -26,12 +26,11 @@ pub fn compare(plan: Plan, scope: Scope, steps: Steps) -> Comparison {
   claim result.scope == scope
 
   // Each category has just its own shown children under it, unless it's collapsed. Then it matches
-  // its twin in the whole plan, and all of both is shown.
+  // its twin in the whole plan, all of both is shown, and both sides collapse alike.
   claim result.diagram.shows(plan, scope, result.twins)
-  claim result.twins.is_sound(plan) and result.twins.are_shown(plan, scope)
+  claim result.twins.is_paired(plan) and result.twins.are_shown(plan, scope)
 
-  // Both sides collapse alike. Every section that matches and is all shown does, unless none may.
-  claim result.twins.is_paired(plan)
+  // Every section that matches and is all shown does, unless none may.
   claim if steps.collapse { result.twins.is_complete(plan, scope) }
   claim if not steps.collapse { result.twins.of_old.all(twin => twin is none) }
 

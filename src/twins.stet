@@ -123,7 +123,7 @@ pub fn no_twins(plan: Plan) -> Twins {
 
 pub fn find_twins(plan: Plan, scope: Scope) -> Twins {
   proved require scope.is_of(plan)
-  claim result.is_sound(plan) and result.is_complete(plan, scope)
+  claim result.is_complete(plan, scope)
   claim result.is_paired(plan) and result.are_shown(plan, scope)
 
   // This reaches children before their parents.

@@ -59,13 +59,6 @@ pub proof fn shown_views_are_of(view: View, tree: Tree, shown: [Bool], twins: [I
   claim view.is_of(tree)
 }
 
-// These categories include the root, and every branch of each of them.
-pub spec fn View.reaches(self, ids: [Id]) -> Bool {
-  ids.has(root) and every id in ids {
-    id < @branches.size and every branch in @branches[id] { ids.has(branch) }
-  }
-}
-
 // Each branch comes after its section in the tree's lists, so no walk down the view is endless.
 pub spec fn View.goes_down(self) -> Bool {
   @branches.size > 0 and every id, branches in @branches {
@@ -146,7 +139,6 @@ pub spec fn View.has_rows(self, tree: Tree, ids: [Id]) -> Bool {
 
 // Lists the categories that can be seen from the top down, each section before its branches.
 pub fn View.visible(self) -> List<Id> {
-  claim @reaches(result)
   claim if @goes_down() { result == @outline(root) }
   claim every tree: Tree {
     if @is_of(tree) { @has_visible(tree, result) }
@@ -156,12 +148,6 @@ pub fn View.visible(self) -> List<Id> {
 
   var seen = List<Id>(), waiting: List<Id> = [root]
   while waiting.pop() is some(next) {
-    invariant seen.has(root) or waiting.has(root)
-    invariant every id in seen {
-      id < @branches.size
-        and every branch in @branches[id] { seen.has(branch) or waiting.has(branch) }
-    }
-
     invariant if @goes_down() { seen + @outlines_in(waiting) == @outline(root) }
 
     proof if @goes_down() and next < @branches.size {

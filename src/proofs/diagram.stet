@@ -118,7 +118,7 @@ proof fn link_has_a_line(plan: Plan, scope: Scope, twins: Twins, diagram: Diagra
   if twins.of_old[line.source] is not none { twins_contain_twins(plan, twins, line, link.source) }
 }
 
-pub proof fn twins_contain_twins(plan: Plan, twins: Twins, pair: Link, id: Id) {
+proof fn twins_contain_twins(plan: Plan, twins: Twins, pair: Link, id: Id) {
   require twins.is_paired(plan),
     pair.source < plan.old_tree.size(),
     twins.of_old[pair.source] == pair.target

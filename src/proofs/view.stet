@@ -29,11 +29,6 @@ proof fn branches_are_children(view: View, tree: Tree, id: Id) {
   claim view.branches[id].all_distinct(branch => branch)
 }
 
-pub proof fn views_go_down(view: View, tree: Tree) {
-  require view.is_of(tree)
-  claim view.goes_down()
-}
-
 pub proof fn open_views_hide_nothing(view: View, tree: Tree, id: Id) {
   require view.branches == tree.children, id < tree.size()
   claim view.is_visible(tree, id)
