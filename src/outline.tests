@@ -41,7 +41,7 @@ test "a mistake is reported with its line" {
   expect mistake(" \n") == "1: there are no categories"
 }
 
-test "any text is refused, or gives a tree whose paths read back" (text: Text) {
+fn check_paths_read_back(text: Text) {
   listed = paths(text) catch _ { return }
   written = "\u{feff}" + listed.join("\n")
   if listed.find_where(path => is_one_quoted_cell(path)) is some(at) {
@@ -49,6 +49,14 @@ test "any text is refused, or gives a tree whose paths read back" (text: Text) {
   } else {
     expect paths(written) == listed
   }
+}
+
+test "any text is refused, or gives a tree whose paths read back" (text: Text) {
+  check_paths_read_back(text)
+}
+
+test "a tree's path doesn't read back if its names put it all in quotes" {
+  check_paths_read_back("\"A\n  B\"")
 }
 
 test "every byte-order mark is dropped" { expect paths("\u{feff}\u{feff}A") == ["A"] }
