@@ -1,5 +1,6 @@
 // Counts the crossings among lines that run from a row on the left to a row on the right.
 
+// The numbers of its two rows.
 pub data Line { left: Int, right: Int }
 
 // The number of pairs that cross, which they do if one starts above the other and ends below it.

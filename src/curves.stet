@@ -7,7 +7,10 @@ import ./layout { Layout, Wing }
 import ./plan { Link, Plan }
 import ./tree { Id }
 
-pub data Curve { link: Link, change: Change, heights: Line }
+// In pixels, from the top of the trees.
+pub data Heights { left: Int, right: Int }
+
+pub data Curve { link: Link, change: Change, heights: Heights }
 
 // Each of the diagram's lines has one curve, which says what happened and runs between its labels.
 spec fn are_curves_of(plan: Plan, diagram: Diagram, layout: Layout, curves: [Curve]) -> Bool {
@@ -25,7 +28,12 @@ spec fn is_at(wing: Wing, id: Id, y: Int) -> Bool {
 }
 
 spec fn crossing_curves(curves: [Curve]) -> Int {
-  crossing_pairs(curves.map(curve => curve.heights))
+  crossing_heights(curves.map(curve => curve.heights))
+}
+
+// The number of pairs in which one starts above the other and ends below it.
+spec fn crossing_heights(heights: [Heights]) -> Int {
+  heights.sum(own => heights.count(other => other.left < own.left and other.right > own.right))
 }
 
 // Lists the curves in the order that they're painted, with the unchanged ones underneath.
@@ -48,7 +56,7 @@ pub fn find_curves(
   curves = diagram.links.map(link => Curve {
     link,
     change: counterparts.change(plan, link),
-    heights: Line {
+    heights: Heights {
       left: layout.left.labels[link.source].y,
       right: layout.right.labels[link.target].y,
     },
@@ -85,19 +93,19 @@ proof fn curves_cross_as_lines_do(plan: Plan, diagram: Diagram, layout: Layout, 
   }
 }
 
-spec fn heights_of(layout: Layout, link: Link) -> Line {
-  Line {
+spec fn heights_of(layout: Layout, link: Link) -> Heights {
+  Heights {
     left: layout.left.labels.get(link.source)?.y else 0,
     right: layout.right.labels.get(link.target)?.y else 0,
   }
 }
 
-proof fn crossings_ignore_order(a: [Line], b: [Line]) {
+proof fn crossings_ignore_order(a: [Heights], b: [Heights]) {
   require is_permutation(a, b)
-  claim crossing_pairs(a) == crossing_pairs(b)
+  claim crossing_heights(a) == crossing_heights(b)
 }
 
-proof fn crossings_ignore_spacing(a: [Line], b: [Line]) {
+proof fn crossings_ignore_spacing(a: [Line], b: [Heights]) {
   require a.size == b.size
   require every i in 0..a.size {
     every j in 0..a.size {
@@ -106,5 +114,5 @@ proof fn crossings_ignore_spacing(a: [Line], b: [Line]) {
     }
   }
 
-  claim crossing_pairs(a) == crossing_pairs(b)
+  claim crossing_pairs(a) == crossing_heights(b)
 }
