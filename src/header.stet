@@ -23,8 +23,8 @@ const entry_gap = 24  // after each of the legend's entries
 
 pub data Header { captions: Captions, entries: List<Entry>, is_filtered: Bool }
 
-// The least width has room for a whole plan's captions. Those for part of a plan are longer, with
-// "2 of" and "(10 listed below)", so only they are measured.
+// The least width has room for a whole plan's captions, up to about 100,000 categories. Those for
+// part of a plan are longer, with "2 of" and "(10 listed below)", so only they are measured.
 pub fn Header.width(self) -> Int {
   width = max(least_width, legend_width(@entries))
   if @is_filtered { max(width, captions_width(@captions)) } else { width }

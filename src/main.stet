@@ -1,4 +1,4 @@
-// tangle OLD NEW LINKS [-o FILE] [--only PATH]... [--changed]
+// tangle OLD NEW LINKS [-o FILE] [--expand] [--keep-order] [--only PATH]... [--changed]
 //
 // Reads the three files, and prints or saves the picture. Exits with 1 for a mistake in an input,
 // with 2 for a wrong command line or a file that can't be read, and with 3 if the output was lost.

@@ -1,4 +1,5 @@
-// Reduces a diagram's crossings by turning the branches of each tree in turn.
+// Reduces a diagram's crossings by turning the branches of each tree in turn, and then, if any are
+// left, by straightening its links.
 import random
 import ./diagram { Diagram }
 import ./rotate { rotate, slide }
@@ -113,7 +114,8 @@ fn round_limit(diagram: Diagram) -> Size {
 fn nudge_count(diagram: Diagram) -> Int { min(10 * shown_count(diagram), round_limit(diagram) / 3) }
 
 // Taking turns gets stuck where a section and its match would have to move together. So this then
-// moves a branch of one tree, lets the other follow, and keeps the outcome only if it's better.
+// moves a branch of one tree, lets the other follow, and keeps the outcome only if it's better. If
+// crossings remain after those nudges, it straightens the links, and keeps that on the same terms.
 pub fn untangle(start: Diagram) -> Diagram {
   claim result.reorders(start) and result.crossings() <= start.crossings()
 
