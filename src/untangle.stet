@@ -132,6 +132,7 @@ pub fn untangle(start: Diagram) -> Diagram {
   // The seed is fixed, so that the same files always give the same picture.
   var rng = random.new(1)
   for turn in 0..nudge_count(start) {
+    // A nudge is only kept if it's better, and its rounds come out of the same limit.
     invariant best.reorders(start) and fewest == best.crossings() and fewest <= start.crossings()
     invariant rotate_side.calls.size == 2 * (round_limit(start) - rounds_left)
 
