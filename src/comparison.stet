@@ -30,7 +30,7 @@ pub fn compare(plan: Plan, scope: Scope, steps: Steps) -> Comparison {
   claim result.diagram.shows(plan, scope, result.twins)
   claim result.twins.is_paired(plan) and result.twins.are_shown(plan, scope)
 
-  // Every section that matches and is all shown does, unless none may.
+  // Every section that matches and is all shown collapses, unless none may.
   claim if steps.collapse { result.twins.is_complete(plan, scope) }
   claim if not steps.collapse { result.twins.of_old.all(twin => twin is none) }
 

@@ -60,8 +60,7 @@ pub fn Plan.add(edit self, link: Link) {
 }
 
 // An old leaf that no link starts from has no destination, and is called dropped. This is the
-// claims' definition. It goes by `links`, and has to stay apart from `Plan.is_dropped`, which it
-// checks.
+// claims' definition, which has to stay apart from the `Plan.is_dropped` that it checks.
 pub spec fn has_no_destination(plan: Plan, id: Int) -> Bool {
   0 <= id < plan.old_tree.size()
     and plan.old_tree.is_leaf(id)
